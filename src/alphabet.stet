@@ -1,0 +1,81 @@
+// The symbols that comments, names and literals are spelled in.
+//
+// Letters are folded to lower case, so that `Goal`, `GOAL` and `goal` teach the models about each
+// other. That frees the capitals, and three of them become marks.
+
+pub const end_mark: u8 = 'E'
+pub const shift_mark: u8 = 'S'  // The next letter is a capital.
+const lock_mark: u8 = 'L'       // Letters are capitals until the next such mark.
+
+// Returns the text's symbols, of which the last is the end mark.
+pub fn fold(text: [u8]) -> List<u8> {
+  var symbols = List<u8>(), is_locked = false
+  for at, byte in text {
+    if byte.is_letter() and (byte is 'A'..='Z') != is_locked {
+      if is_locked or text[at + 1..] is ['A'..='Z', ..] {
+        symbols.push(lock_mark)
+        is_locked = not is_locked
+      } else {
+        symbols.push(shift_mark)
+      }
+    }
+
+    symbols.push(byte.lower_ascii())
+  }
+
+  symbols.push(end_mark)
+  symbols
+}
+
+pub fn unfold_case(symbols: [u8]) -> List<u8> {
+  var text = List<u8>(), is_locked = false, is_shifted = false
+  for symbol in symbols {
+    if symbol == lock_mark {
+      is_locked = not is_locked
+    } else if symbol != shift_mark and symbol != end_mark {
+      text.push(if is_locked or is_shifted { symbol.upper_ascii() } else { symbol })
+    }
+
+    is_shifted = symbol == shift_mark
+  }
+
+  text
+}
+
+// A symbol is coded as one, two or three nibbles, so that common ones take fewer decisions. The
+// first nibble is a place in `commonest`, or else says that a place in one of the groups follows,
+// or the whole byte.
+const commonest: [u8] = " Eaeiotnsrlhd"
+const groups: [[u8]; 2] = ["cumpfgbywvkxzj_S", "0123456789.,/\"-L"]
+const whole_byte = 15
+
+// The nibbles of a symbol's code, or of the start of one, after a leading 1.
+pub type Code = Int where 1 <= it < 0x2000
+
+fn find_code(symbol: u8) -> Code {
+  if commonest.find(symbol) is some(place) { return 0x10 + place }
+  for index, group in groups {
+    if group.find(symbol) is some(place) { return (0x10 + commonest.size + index) * 16 + place }
+  }
+
+  (0x10 + whole_byte) * 256 + symbol
+}
+
+const codes: List<Code> = List.filled_by(256, symbol => find_code(u8(symbol)))
+
+// Returns the nibble that follows `start` in the symbol's code, if its code starts that way.
+pub fn next_nibble(symbol: u8, start: Code) -> Int? {
+  var code = codes[symbol]
+  while code / 16 > start { code /= 16 }
+  if code / 16 == start { code % 16 } else { none }
+}
+
+// Returns none if the code is incomplete.
+pub fn symbol_for(code: Code) -> u8? {
+  if code < 0x100 { return commonest.get(code - 0x10) }
+  if code < 0x1000 {
+    return (try groups.get(code / 16 - 0x10 - commonest.size))[code % 16]
+  }
+
+  u8(code % 256)
+}

@@ -1,0 +1,111 @@
+// The models for text that has to be spelled out: comments, and names and literals when they're
+// new.
+import arrays
+import ./alphabet { Code }
+import ./arithmetic { Garbled }
+import ./channel { Channel, Mixer, Question, hash }
+import ./ledger { Part }
+
+pub table Style | part: Part {
+  comment       | :comments
+  identifier    | :names
+  number        | :literals
+  string        | :literals
+}
+
+// What the program around a text says about it, as a common context and a rarer one.
+pub data Setting { broad: Int, narrow: Int }
+
+// Each style has its own weights. They share counters, so that a word from a comment is cheap to
+// use in a name, and the other way round.
+pub type Speller {
+  mixers: List<Mixer>,
+  history: List<u8> = [],
+  // The last eight symbols, with the latest lowest.
+  recent: Int = 0,
+  // Hashes of the letters of the word that's being spelled, and of the two words before it.
+  words: [Int; 3] = [0; 3],
+}
+
+pub fn Speller.new() -> Speller {
+  Speller { mixers: Style.all.map(_ => Mixer.new("spelling", 4)) }
+}
+
+// Codes a text of at most `max_size` bytes.
+pub fn Speller.code(
+  edit self,
+  edit channel: Channel,
+  style: Style,
+  setting: Setting,
+  max_size: Size,
+  actual: [u8]?,
+) -> List<u8> {
+  symbols = actual.map(text => alphabet.fold(text))
+  start = @history.size
+  var so_far = Int(style)
+  @recent = Int(style)
+  loop {
+    done = @history.size - start
+    if done > 2 * max_size { fail Garbled {} }
+    contexts = @contexts(style, setting, so_far, done)
+    symbol = @code_symbol(edit channel, style, contexts, symbols.map(all => all[done]))
+    @remember(symbol)
+    if symbol == alphabet.end_mark { return alphabet.unfold_case(@history[start..]) }
+    so_far = hash([so_far, symbol])
+  }
+}
+
+const context_count = 11
+
+fn Speller.contexts(
+  self,
+  style: Style,
+  setting: Setting,
+  so_far: Int,
+  done: Size,
+) -> [Int; context_count] {
+  [word, previous, earlier] = @words
+  last = @recent & 0xff
+  [
+    hash([Int(style), last]),
+    @recent & 0xffff,
+    @recent & 0xff_ffff,
+    @recent & 0xffff_ffff,
+    @recent & 0xffff_ffff_ffff,
+    hash([word, last]),
+    hash([word, last, previous]),
+    hash([word, last, earlier]),
+    hash([so_far, setting.broad]),
+    hash([so_far, setting.narrow]),
+    hash([Int(style), min(done / 4, 30), Int(word == 0)]),
+  ]
+}
+
+fn Speller.code_symbol(
+  edit self,
+  edit channel: Channel,
+  style: Style,
+  contexts: [Int; context_count],
+  actual: u8?,
+) -> u8 {
+  var code: Code = 1
+  loop {
+    keyed = arrays.map(contexts, context => hash([context, code]))
+    kind = if code == 1 { 0 } else { min(code - 0x1c, 3) }
+    question = Question { part: style.part, kind, contexts: keyed }
+    nibble = if actual is some(symbol) { alphabet.next_nibble(symbol, code) } else { none }
+    code = code * 16 + channel.code_nibble(edit @mixers[Int(style)], question, nibble)
+    if alphabet.symbol_for(code) is some(symbol) { return symbol }
+  }
+}
+
+fn Speller.remember(edit self, symbol: u8) {
+  @history.push(symbol)
+  @recent = (@recent <<% 8) | symbol
+  [word, previous, _] = @words
+  if symbol is 'a'..='z' | 0x80..=0xff {
+    @words[0] = hash([word, symbol])
+  } else if word != 0 {
+    @words = [0, word, previous]
+  }
+}
