@@ -58,6 +58,9 @@ pub fn Token.has_fixed_spelling(self) -> Bool {
   self is not :end_of_file | :identifier | :number | :string
 }
 
+pub fn Token.opens_bracket(self) -> Bool { self is :open_paren | :open_square | :open_brace }
+pub fn Token.closes_bracket(self) -> Bool { self is :close_paren | :close_square | :close_brace }
+
 // How an error message names the token.
 pub fn Token.description(self) -> Text {
   match self {

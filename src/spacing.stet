@@ -1,0 +1,204 @@
+// The model for the gaps between tokens. It lays the source out as it goes, since most spacing
+// follows from the columns of what came before.
+import ./arithmetic { Garbled }
+import ./channel { Channel, Mixer, Question, hash }
+import ./ledger { Part }
+import ./lexer
+import ./spelling { Setting, Speller }
+import ./tokens { Token }
+
+// A gap is a series of these. The rest of a comment is spelled out after its opening.
+table Piece       | text: Str {
+  end             | ""
+  space           | " "
+  line_feed       | "\n"
+  line_comment    | "//"
+  carriage_return | "\r"
+  tab             | "\t"
+  block_comment   | "/*"
+  byte_order_mark | "\u{feff}"
+}
+
+fn Piece.is_comment(self) -> Bool { self is :line_comment | :block_comment }
+
+// Returns the piece that `gap` begins with.
+fn first_piece(gap: [u8]) -> Piece {
+  if gap.is_empty() { return :end }
+  Piece.all[1..].first_where(piece => gap.starts_with(piece.text))
+    else panic("the lexer leaves only spacing and comments in a gap")
+}
+
+// The part of a gap that has been coded. `run` is how many times the last piece has come in a row.
+data Progress { last: Piece = :end, run: Size = 0, lines: Size = 0, comments: Size = 0 }
+
+fn Progress.add(edit self, piece: Piece) {
+  @run = if piece == @last { @run + 1 } else { 1 }
+  @last = piece
+  @lines += Int(piece == :line_feed)
+  @comments += Int(piece.is_comment())
+}
+
+fn Progress.summary(self) -> Int { hash([Int(@last), min(@lines, 3), min(@comments, 2)]) }
+
+// An open bracket, its column, and the indentation of its line. `last_break` sums up the latest gap
+// directly inside it that had a new line.
+data Bracket { token: Token, column: Size, indentation: Size, last_break: Int = 0 }
+
+// Columns count bytes here.
+pub type Page {
+  pub readonly text: List<u8> = [],
+  // A hash of the latest comment.
+  pub readonly last_comment: Int = 0,
+  max_size: Size,
+  mixer: Mixer = Mixer.new("spacing", 2 * Piece.all.size),
+  line_start: Size = 0,
+  is_indenting: Bool = true,
+  // The indentation of the last line that had anything on it.
+  indentation: Size = 0,
+  previous: Token = :end_of_file,
+  brackets: List<Bracket> = [Bracket { token: :end_of_file, column: 0, indentation: 0 }],
+  // Where the last trailing comment, and the last of each token, began. People line those up.
+  comment_column: Size = 0,
+  token_columns: List<Size> = List.filled(Token.all.size, 0),
+  // A summary of the last gap between each pair of tokens.
+  last_gaps: List<Int> = List.filled(Token.all.size * Token.all.size, 0),
+}
+
+pub fn Page.new(max_size: Size) -> Page { Page { max_size } }
+
+// How many more bytes the page may take.
+pub fn Page.room(self) -> Size { @max_size - @text.size }
+
+fn Page.column(self) -> Size { @text.size - @line_start }
+fn Page.bracket(self) -> edit Bracket { @brackets[@brackets.size - 1] }
+
+// Codes the gap before the token `next`, and adds it to the page.
+pub fn Page.code_gap(
+  edit self,
+  edit channel: Channel,
+  edit speller: Speller,
+  next: Token,
+  setting: Setting,
+  actual: [u8]?,
+) {
+  start = @text.size
+  pair = Int(@previous) * Token.all.size + Int(next)
+  var progress = Progress {}
+  loop {
+    rest = actual.map(gap => gap[@text.size - start..])
+    contexts = @contexts(next, progress, @last_gaps[pair], setting)
+    question = Question {
+      part: :spacing,
+      kind: 2 * Int(progress.last) + Int(@is_indenting),
+      contexts,
+    }
+
+    choice = rest.map(it => Int(first_piece(it)))
+    piece = Piece.all[channel.code_choice(edit @mixer, question, Piece.all.size, choice)]
+    if piece == :end { break }
+
+    if piece.is_comment() {
+      comment_setting = Setting {
+        broad: hash([Int(piece), Int(@is_indenting), min(progress.comments, 1)]),
+        narrow: hash([
+          Int(piece),
+          setting.narrow,
+          if progress.comments > 0 { @last_comment } else { 0 },
+        ]),
+      }
+
+      @code_comment(edit channel, edit speller, piece, comment_setting, rest)
+    } else {
+      @write(edit channel, :spacing, piece.text)
+    }
+
+    progress.add(piece)
+  }
+
+  @last_gaps[pair] = hash([progress.summary(), if progress.lines == 0 { progress.run } else { 0 }])
+  if progress.lines > 0 { @bracket().last_break = progress.summary() }
+}
+
+fn Page.contexts(
+  self,
+  next: Token,
+  progress: Progress,
+  last_gap: Int,
+  setting: Setting,
+) -> [Int; 9] {
+  bracket = @bracket()
+  column = @column()
+  shape = hash([progress.summary(), Int(@is_indenting)])
+  offset = if @is_indenting { column - bracket.indentation } else { progress.run }
+  here = hash([shape, offset])
+  pair = hash([Int(@previous), Int(next)])
+  [
+    hash([here, Int(next.closes_bracket()), Int(bracket.token)]),
+    hash([here, pair, last_gap]),
+    hash([here, Int(@previous), setting.broad, min(@brackets.size, 3)]),
+    hash([here, setting.narrow]),
+    hash([here, pair, bracket.last_break]),
+    hash([here, Int(@previous), column / 8]),
+    hash([shape, pair, if @is_indenting { column - @indentation } else { progress.run }]),
+    hash([
+      shape,
+      Int(bracket.token),
+      (column - if @is_indenting { bracket.column } else { @comment_column }).clamp(-2, 2),
+      Int(@previous),
+    ]),
+    hash([
+      shape,
+      Int(next),
+      (column - @token_columns[Int(next)]).sign(),
+      min(progress.run, 2),
+      last_gap,
+    ]),
+  ]
+}
+
+// `rest` is the gap from the start of the comment on.
+fn Page.code_comment(
+  edit self,
+  edit channel: Channel,
+  edit speller: Speller,
+  opening: Piece,
+  setting: Setting,
+  rest: [u8]?,
+) {
+  actual = rest.map(
+    it => it[opening.text.size..lexer.comment_size(it) else panic("the lexer saw it close")]
+  )
+  if not @is_indenting { @comment_column = @column() }
+  @write(edit channel, :comments, opening.text)
+  body = speller.code(edit channel, :comment, setting, @room(), actual)
+  @write(edit channel, :comments, body)
+  @last_comment = 0
+  for byte in body { @last_comment = hash([@last_comment, byte]) }
+}
+
+pub fn Page.add_token(edit self, edit channel: Channel, token: Token, part: Part, text: [u8]) {
+  column = @column()
+  @write(edit channel, part, text)
+  @token_columns[Int(token)] = column
+  @previous = token
+  if token.opens_bracket() {
+    @brackets.push(Bracket { token, column, indentation: @indentation })
+  }
+
+  if token.closes_bracket() {
+    // A block is indented from the start of its statement, even if its condition took more lines.
+    @indentation = @bracket().indentation
+    @brackets.truncate(@brackets.size - 1)
+  }
+}
+
+fn Page.write(edit self, edit channel: Channel, part: Part, text: [u8]) {
+  if text.size > @room() { fail Garbled {} }
+  if @is_indenting and part != :spacing { (@is_indenting, @indentation) = (false, @column()) }
+  if text.find_last('\n') is some(at) {
+    (@line_start, @is_indenting) = (@text.size + at + 1, part == :spacing)
+  }
+
+  @text.extend(text)
+  channel.ledger.add_source(part, text.size)
+}
