@@ -1,0 +1,168 @@
+// Codes a syntax tree, node by node, with the gap before each token. One walk does both directions.
+import ./arithmetic { Coder, Garbled }
+import ./channel { Channel, Mixer, Question }
+import ./grammar { Action, Place, Role, Rule, Walk }
+import ./ledger { Ledger, Part }
+import ./lexicon { Pool, WordId }
+import ./naming { Namer }
+import ./parser { Tree }
+import ./spacing { Page }
+import ./spelling { Speller }
+import ./tokens { Token }
+import ./trail { Trail }
+
+pub data Coded { source: List<u8>, bytes: List<u8>, ledger: Ledger }
+
+pub fn encode(tree: Tree) -> Coded {
+  run(Coder.encoder(), tree.source.size, tree) catch Garbled(_) { panic("only a decoder fails") }
+}
+
+// Fails unless `bytes` are the whole of a source of this size.
+pub fn decode(bytes: [u8], source_size: Size) -> Coded fails Garbled {
+  run(Coder.decoder(bytes), source_size, none)
+}
+
+fn run(take coder: Coder, source_size: Size, actual: read Tree?) -> Coded {
+  var codec = Codec {
+    channel: Channel.new(coder, counter_count(source_size)),
+    page: Page.new(source_size),
+  }
+
+  codec.code_tree(actual)
+  if codec.page.room() > 0 { fail Garbled {} }
+  Coded {
+    source: codec.page.text,
+    ledger: codec.channel.ledger,
+    bytes: codec.channel.coder.finish(),
+  }
+}
+
+// There are enough that few contexts collide, up to 64 MB of them.
+fn counter_count(source_size: Size) -> Size {
+  1 << (u64(source_size).bit_width() + 6).clamp(20, 24)
+}
+
+type Codec {
+  channel: Channel,
+  page: Page,
+  trail: Trail = Trail.new(),
+  namer: Namer = Namer.new(),
+  speller: Speller = Speller.new(),
+  node_mixer: Mixer = Mixer.new("node", Rule.all.size),
+  binding_mixer: Mixer = Mixer.new("binding", 1),
+  // The name that was last declared, and the pool that it will be in once it's in scope.
+  declared: (WordId, Pool)? = none,
+}
+
+// A token's text, and the gap before it.
+data Leaf { gap: [u8], text: [u8] }
+
+fn leaf_at(tree: Tree, index: Size) -> Leaf {
+  lexeme = tree.leaves[index]
+  gap_start = if index == 0 { 0 } else { tree.leaves[index - 1].end }
+  Leaf { gap: tree.source[gap_start..lexeme.start], text: tree.source[lexeme.start..lexeme.end] }
+}
+
+fn Codec.code_tree(edit self, actual: read Tree?) {
+  var walk = Walk.new(), nodes = 0, leaves = 0
+  while walk.next() is some((place, step)) {
+    match step {
+      :rule(rule) => {
+        walk.expand(rule, @code_node(place, rule, actual.map(tree => Int(tree.choices[nodes]))))
+        nodes += 1
+      }
+      :token(token) => {
+        @code_token(place, token, actual.map(tree => leaf_at(tree, leaves)))
+        leaves += 1
+      }
+      :identifier(role) => {
+        @code_name(place, role, actual.map(tree => leaf_at(tree, leaves)))
+        leaves += 1
+      }
+      :action(action) => @act(action)
+    }
+  }
+}
+
+fn Codec.code_node(edit self, place: Place, rule: Rule, actual: Int?) -> Size {
+  var choice = 0
+  if rule.production_count() > 1 {
+    contexts = @trail.node_contexts(place, @page.last_comment)
+    question = Question { part: :syntax, kind: Int(rule), contexts }
+    choice = @channel.code_choice(edit @node_mixer, question, rule.production_count(), actual)
+  }
+
+  @trail.add_node(place, rule, choice)
+  choice
+}
+
+fn Codec.code_gap(edit self, place: Place, next: Token, actual: Leaf?) {
+  @page.code_gap(edit @channel, edit @speller, next, @trail.gap_setting(place), actual?.gap)
+}
+
+fn Codec.code_token(edit self, place: Place, token: Token, actual: Leaf?) {
+  @code_gap(place, token, actual)
+  match token {
+    :end_of_file => {}
+    :number => _ = @code_word(place, token, :number, actual)
+    :string => _ = @code_word(place, token, :string, actual)
+    else => {
+      @page.add_token(edit @channel, token, :syntax, token.text)
+      @trail.add_token(place, token)
+    }
+  }
+}
+
+// The pool that a name is chosen from, unless it's a use, and the one that it's declared into.
+table pools_for(role: Role) -> (Pool?, Pool?) {
+  :use                             => (none, none)
+  :field                           => (:field, none)
+  :event                           => (:label, none)
+  :local or :parameter or :counter => (:variable_name, :local)
+  :state                           => (:variable_name, :state)
+  :constant                        => (:constant_name, :constant)
+  :function                        => (:undeclared, :function)
+  :player                          => (:label, :constant)
+}
+
+fn Codec.code_name(edit self, place: Place, role: Role, actual: Leaf?) {
+  @code_gap(place, :identifier, actual)
+  (source_pool, scope_pool) = pools_for(role)
+  pool = source_pool else @code_binding(place, actual)
+  word = @code_word(place, :identifier, pool, actual)
+  if scope_pool is some(target) { @declared = (word, target) }
+}
+
+// Codes what kind of declaration a use refers to. Those pools come first, and `undeclared` ends
+// them.
+fn Codec.code_binding(edit self, place: Place, actual: Leaf?) -> Pool {
+  choice = actual.map(leaf => Int(@pool_of_use(leaf.text)))
+  contexts = @trail.node_contexts(place, @page.last_comment)
+  question = Question { part: :names, kind: 0, contexts }
+  Pool.all[@channel.code_choice(edit @binding_mixer, question, Int(Pool.undeclared) + 1, choice)]
+}
+
+fn Codec.pool_of_use(self, name: [u8]) -> Pool {
+  word = @namer.lexicon.find(name) else return :undeclared
+  @namer.lexicon.binding(word) else :undeclared
+}
+
+fn Codec.code_word(edit self, place: Place, token: Token, pool: Pool, actual: Leaf?) -> WordId {
+  clues = @trail.clues(place, @page.last_comment)
+  word = @namer.code(edit @channel, edit @speller, pool, clues, @page.room(), actual?.text)
+  part: Part = if token == :identifier { :names } else { :literals }
+  @page.add_token(edit @channel, token, part, @namer.lexicon.text(word))
+  @trail.add_word(Int(pool), word)
+  word
+}
+
+fn Codec.act(edit self, action: Action) {
+  match action {
+    :open => @namer.lexicon.open_scope()
+    :close => @namer.lexicon.close_scope()
+    :bind => {
+      (word, pool) = @declared.take() else panic("the grammar binds only what it has declared")
+      @namer.declare(word, pool)
+    }
+  }
+}
