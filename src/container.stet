@@ -50,7 +50,7 @@ pub fn open(archive: [u8]) -> [u8] fails Damage {
   archive[start..end]
 }
 
-spec fn is_refused(archive: [u8]) -> Bool {
+pub spec fn is_refused(archive: [u8]) -> Bool {
   _ = open(archive) catch _ { return true }
   false
 }
