@@ -3,13 +3,21 @@ import cli
 import io
 import system
 import ./archive
+import ./generator
 
 // Packs programs in Kick, the robot-football language, and keeps every comment.
 type Command =
   | pack(source: cli.File, archive: cli.File)     // pack a source
   | unpack(archive: cli.File, source: cli.File?)  // restore a source, or print it
+  | generate(Generate)                            // print a made-up team
+
+data Generate {
+  seed: u64 = 1,        // which team to make
+  size: Size = 10_000,  // make at least this many bytes
+}
 
 Command is cli.Cli
+Generate is cli.Cli { size as "--size BYTES" }
 
 table Exit   | code: u8 {
   done       | 0
@@ -50,6 +58,10 @@ fn run(command: Command) -> Exit {
   match command {
     :pack(source, output) => pack(source, output)
     :unpack(input, output) => unpack(input, output)
+    :generate(options) => {
+      io.write_stdout(generator.team(options.seed, options.size))
+      :done
+    }
   }
 }
 

@@ -62,3 +62,10 @@ test "a command that can't run exits with 2" with scenarios {
 test "whatever fails, the output is the old file or the new one" with scenarios {
   with_tool(() => check_all_or_nothing("pack team.kick old"))
 }
+
+test "generate prints the team for a seed" with scenarios {
+  with_tool(() => {
+    expect run_command("generate --seed 7 --size 500")
+      == CommandResult { stdout: generator.team(7, 500) }
+  })
+}
