@@ -2,14 +2,21 @@
 import cli
 import io
 import system
-import ./archive
+import ./archive { Entry }
+import ./container
 import ./generator
+import ./report
 
 // Packs programs in Kick, the robot-football language, and keeps every comment.
 type Command =
-  | pack(source: cli.File, archive: cli.File)     // pack a source
+  | pack(source: cli.File, archive: cli.File, Contest)  // pack a source, and report on it
   | unpack(archive: cli.File, source: cli.File?)  // restore a source, or print it
-  | generate(Generate)                            // print a made-up team
+  | report(file: cli.File, Contest)  // say where the bytes of a source or an archive go
+  | generate(Generate)  // print a made-up team
+
+data Contest {
+  limit: Size?,  // the largest archive that the contest accepts
+}
 
 data Generate {
   seed: u64 = 1,        // which team to make
@@ -17,12 +24,14 @@ data Generate {
 }
 
 Command is cli.Cli
+Contest is cli.Cli { limit as "--limit BYTES" }
 Generate is cli.Cli { size as "--size BYTES" }
 
 table Exit   | code: u8 {
   done       | 0
   refused    | 1
   cannot_run | 2
+  too_large  | 3
 }
 
 // A source or an archive that's turned away, with the message for the user.
@@ -34,30 +43,42 @@ fn read_input(input: cli.File, output: cli.File?) -> List<u8> {
   io.read(input.path())
 }
 
-fn pack(source: cli.File, output: cli.File) -> Exit {
-  text = read_input(source, output)
-  packed = archive.pack(text) catch error {
-    fail Refusal { message: "{source.text()}:{error.message()}" }
-  }
-
-  io.save_or_print(output.path(), add => add(packed.archive))
-  :done
+fn packed(file: cli.File, source: [u8]) -> Entry {
+  archive.pack(source) catch error { fail Refusal { message: "{file.text()}:{error.message()}" } }
 }
 
-fn unpack(input: cli.File, output: cli.File?) -> Exit {
-  bytes = read_input(input, output)
-  unpacked = archive.unpack(bytes) catch damage {
-    fail Refusal { message: "{input.text()}: {damage.message}" }
+fn unpacked(file: cli.File, bytes: [u8]) -> Entry {
+  archive.unpack(bytes) catch damage { fail Refusal { message: "{file.text()}: {damage.message}" } }
+}
+
+fn print_report(entry: Entry, contest: Contest) -> Exit {
+  claim if succeeds {
+    (result == :done)
+      == (contest.limit is none or contest.limit is some(limit) and entry.archive.size <= limit)
   }
 
-  io.save_or_print(output?.path(), add => add(unpacked.source))
-  :done
+  verdict = report.verdict(entry.archive, contest.limit)
+  io.write_stdout(report.text(entry, verdict))
+  if verdict is :too_large(_) { :too_large } else { :done }
 }
 
 fn run(command: Command) -> Exit {
   match command {
-    :pack(source, output) => pack(source, output)
-    :unpack(input, output) => unpack(input, output)
+    :pack(input, output, contest) => {
+      entry = packed(input, read_input(input, output))
+      io.save(output.path(), entry.archive)
+      print_report(entry, contest)
+    }
+    :unpack(input, output) => {
+      entry = unpacked(input, read_input(input, output))
+      io.save_or_print(output?.path(), add => add(entry.source))
+      :done
+    }
+    :report(input, contest) => {
+      bytes = read_input(input, none)
+      entry = if container.has_mark(bytes) { unpacked(input, bytes) } else { packed(input, bytes) }
+      print_report(entry, contest)
+    }
     :generate(options) => {
       io.write_stdout(generator.team(options.seed, options.size))
       :done

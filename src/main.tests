@@ -69,3 +69,19 @@ test "generate prints the team for a seed" with scenarios {
       == CommandResult { stdout: generator.team(7, 500) }
   })
 }
+
+test "an entry fits up to the limit exactly, and one that's over is still written" with scenarios {
+  with_tool(() => {
+    over = run_command("pack team.kick entry --limit 0")
+    size = (read_file_bytes("entry") else panic("it was just packed")).size
+    expect over.exit_code == 3 and over.stdout.ends_with("it's {size} bytes over the limit.\n")
+
+    exact = run_command("report team.kick --limit {size}")
+    expect exact.exit_code == 0 and exact.stdout.ends_with("fits, with 0 bytes to spare.\n")
+    expect run_command("report entry --limit {size}") == exact
+
+    short = run_command("report entry --limit {size - 1}")
+    expect short.exit_code == 3 and short.stdout.ends_with("it's 1 byte over the limit.\n")
+    expect run_command("report entry --limit -1").exit_code == 2
+  })
+}
