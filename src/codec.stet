@@ -23,11 +23,10 @@ pub fn decode(bytes: [u8], source_size: Size) -> Coded fails Garbled {
 }
 
 fn run(take coder: Coder, source_size: Size, actual: read Tree?) -> Coded {
-  var codec = Codec {
-    channel: Channel.new(coder, counter_count(source_size)),
-    page: Page.new(source_size),
-  }
-
+  var codec = primed(counter_count(source_size))
+  (codec.channel.coder, codec.channel.ledger) = (coder, Ledger.new())
+  codec.page.start_again(source_size)
+  codec.trail = Trail.new()
   codec.code_tree(actual)
   if codec.page.room() > 0 { fail Garbled {} }
   Coded {
@@ -35,6 +34,17 @@ fn run(take coder: Coder, source_size: Size, actual: read Tree?) -> Coded {
     ledger: codec.channel.ledger,
     bytes: codec.channel.coder.finish(),
   }
+}
+
+// An entry is too short to teach the models much, so both sides start by learning from a sample
+// team.
+// The sample is part of the format: changing a byte of it makes existing archives unreadable.
+const primer: [u8] = embed "primer.kick"
+
+fn primed(counters: Size) -> Codec {
+  var codec = Codec { channel: Channel.new(Coder.encoder(), counters), page: Page.new(primer.size) }
+  codec.code_tree(parser.parse(primer)) catch _ { panic("the primer is a valid team") }
+  codec
 }
 
 // There are enough that few contexts collide, up to 64 MB of them.

@@ -1,5 +1,3 @@
-import ./parser
-
 const harbour: [u8] = embed "../examples/harbour.kick"
 
 fn encoded(source: [u8]) -> Coded { encode(parser.parse(source)) }

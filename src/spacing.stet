@@ -66,6 +66,9 @@ pub type Page {
 
 pub fn Page.new(max_size: Size) -> Page { Page { max_size } }
 
+// Clears the page, but keeps what has been learned.
+pub fn Page.start_again(edit self, max_size: Size) { self = Page { max_size, mixer: @mixer } }
+
 // How many more bytes the page may take.
 pub fn Page.room(self) -> Size { @max_size - @text.size }
 
