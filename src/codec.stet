@@ -6,6 +6,7 @@ import ./ledger { Ledger, Part }
 import ./lexicon { Pool, WordId }
 import ./naming { Namer }
 import ./parser { Tree }
+import ./repeats { Repeats }
 import ./spacing { Page }
 import ./spelling { Speller }
 import ./tokens { Token }
@@ -58,8 +59,8 @@ type Codec {
   trail: Trail = Trail.new(),
   namer: Namer = Namer.new(),
   speller: Speller = Speller.new(),
-  node_mixer: Mixer = Mixer.new("node", Rule.all.size),
-  binding_mixer: Mixer = Mixer.new("binding", 1),
+  repeats: Repeats = Repeats.new(),
+  mixer: Mixer = Mixer.new("choice", Rule.all.size + 1),
   // The name that was last declared, and the pool that it will be in once it's in scope.
   declared: (WordId, Pool)? = none,
 }
@@ -95,14 +96,25 @@ fn Codec.code_tree(edit self, actual: read Tree?) {
 }
 
 fn Codec.code_node(edit self, place: Place, rule: Rule, actual: Int?) -> Size {
-  var choice = 0
-  if rule.production_count() > 1 {
-    contexts = @trail.node_contexts(place, @page.last_comment)
-    question = Question { part: :syntax, kind: Int(rule), contexts }
-    choice = @channel.code_choice(edit @node_mixer, question, rule.production_count(), actual)
-  }
-
+  count = rule.production_count()
+  choice = if count == 1 { 0 } else { @code_choice(place, :syntax, Int(rule), count, actual) }
   @trail.add_node(place, rule, choice)
+  choice
+}
+
+fn Codec.code_choice(
+  edit self,
+  place: Place,
+  part: Part,
+  kind: Size,
+  count: Size,
+  actual: Int?,
+) -> Size {
+  contexts = @trail.node_contexts(place, @page.last_comment)
+  guesses = @repeats.ask(u32(2 * place), @trail.repeat_keys())
+  choice =
+    @channel.code_choice(edit @mixer, Question { part, kind, contexts, guesses }, count, actual)
+  @repeats.tell(u32(choice))
   choice
 }
 
@@ -147,9 +159,7 @@ fn Codec.code_name(edit self, place: Place, role: Role, actual: Leaf?) {
 // them.
 fn Codec.code_binding(edit self, place: Place, actual: Leaf?) -> Pool {
   choice = actual.map(leaf => Int(@pool_of_use(leaf.text)))
-  contexts = @trail.node_contexts(place, @page.last_comment)
-  question = Question { part: :names, kind: 0, contexts }
-  Pool.all[@channel.code_choice(edit @binding_mixer, question, Int(Pool.undeclared) + 1, choice)]
+  Pool.all[@code_choice(place, :names, Rule.all.size, Int(Pool.undeclared) + 1, choice)]
 }
 
 fn Codec.pool_of_use(self, name: [u8]) -> Pool {
@@ -158,8 +168,10 @@ fn Codec.pool_of_use(self, name: [u8]) -> Pool {
 }
 
 fn Codec.code_word(edit self, place: Place, token: Token, pool: Pool, actual: Leaf?) -> WordId {
-  clues = @trail.clues(place, @page.last_comment)
+  guesses = @repeats.ask(u32(2 * place + 1), @trail.repeat_keys())
+  clues = @trail.clues(place, @page.last_comment, guesses)
   word = @namer.code(edit @channel, edit @speller, pool, clues, @page.room(), actual?.text)
+  @repeats.tell(u32(word))
   part: Part = if token == :identifier { :names } else { :literals }
   @page.add_token(edit @channel, token, part, @namer.lexicon.text(word))
   @trail.add_word(Int(pool), word)

@@ -2,15 +2,20 @@
 // none of those, it codes the word's position in the pool, or spells it out if it's new there.
 import arrays
 import ./arithmetic { Garbled }
-import ./channel { Channel, Mixer, Question, hash }
+import ./channel { Channel, Guess, Mixer, Question, hash }
 import ./lexicon { Lexicon, Pool, WordId }
 import ./spelling { Setting, Speller, Style }
 
-pub const clue_count = 8
+pub const clue_count = 9
 
 // What the program says about the next word. `site` is where it stands in the grammar, and
 // `contexts` go from the most telling to the most general.
-pub data Clues { site: Int, contexts: [Int; clue_count], setting: Setting }
+pub data Clues { site: Int, contexts: [Int; clue_count], guesses: [Guess; 2], setting: Setting }
+
+// Turns guesses at a word into guesses at a yes or a no.
+inline fn Clues.guesses_that(self, test: fn(WordId) -> Bool) -> [Guess; 2] {
+  arrays.map(@guesses, guess => Guess { ..guess, answer: Int(test(guess.answer)) })
+}
 
 // How a word has been used. `count` starts again when the name is declared again.
 data Usage { count: Size = 0, time: Size = 0, site: Int = 0 }
@@ -19,7 +24,7 @@ data Usage { count: Size = 0, time: Size = 0, site: Int = 0 }
 data Candidate { word: WordId, sources: Int }
 
 // This many contexts remember the word that came last in them.
-const follower_contexts = 4
+const follower_contexts = 5
 const follower_bits = 18
 
 pub type Namer {
@@ -84,7 +89,8 @@ fn Namer.code_is_known(
   actual: Bool?,
 ) -> Bool {
   contexts = arrays.map(clues.contexts, context => hash([Int(pool), context]))
-  question = Question { part: style_of(pool).part, kind: Int(pool), contexts }
+  guesses = clues.guesses_that(word => @lexicon.position(pool, word) is not none)
+  question = Question { part: style_of(pool).part, kind: Int(pool), contexts, guesses }
   channel.code_flag(edit @is_known_mixer, question, actual)
 }
 
@@ -101,7 +107,19 @@ fn Namer.code_member(
     candidate = @candidates[rank]
     if rank == pool_size - 1 { return candidate.word }
     contexts = @candidate_contexts(pool, clues, candidate, rank)
-    question = Question { part: style_of(pool).part, kind: 3 * Int(pool) + min(rank, 2), contexts }
+    guesses = if rank < 2 {
+      clues.guesses_that(word => word == candidate.word)
+    } else {
+      [Guess {}; 2]
+    }
+
+    question = Question {
+      part: style_of(pool).part,
+      kind: 3 * Int(pool) + min(rank, 2),
+      contexts,
+      guesses,
+    }
+
     if channel.code_flag(edit @candidate_mixer, question, actual.map(it => it == candidate.word)) {
       return candidate.word
     }
@@ -120,6 +138,12 @@ fn follower_slot(pool: Pool, clues: Clues, index: Size) -> Size {
 
 fn Namer.gather_candidates(edit self, pool: Pool, clues: Clues) {
   @candidates.clear()
+  for guess in clues.guesses {
+    if guess.strength > 0 and @lexicon.position(pool, guess.answer) is not none {
+      offer(edit @candidates, guess.answer, 0)
+    }
+  }
+
   for index in 0..follower_contexts {
     word = Int(@followers[follower_slot(pool, clues, index)])
     if @lexicon.position(pool, word) is not none { offer(edit @candidates, word, 1 << index) }

@@ -3,6 +3,7 @@ import ./arithmetic { Coder }
 const no_clues = Clues {
   site: 0,
   contexts: [0; clue_count],
+  guesses: [Guess {}; 2],
   setting: Setting { broad: 0, narrow: 0 },
 }
 

@@ -3,8 +3,9 @@
 import arrays
 import ./alphabet { Code }
 import ./arithmetic { Garbled }
-import ./channel { Channel, Mixer, Question, hash }
+import ./channel { Channel, Guess, Mixer, Question, hash }
 import ./ledger { Part }
+import ./repeats { Repeats }
 
 pub table Style | part: Part {
   comment       | :comments
@@ -20,7 +21,7 @@ pub data Setting { broad: Int, narrow: Int }
 // use in a name, and the other way round.
 pub type Speller {
   mixers: List<Mixer>,
-  history: List<u8> = [],
+  repeats: Repeats = Repeats.new(),
   // The last eight symbols, with the latest lowest.
   recent: Int = 0,
   // Hashes of the letters of the word that's being spelled, and of the two words before it.
@@ -41,16 +42,25 @@ pub fn Speller.code(
   actual: [u8]?,
 ) -> List<u8> {
   symbols = actual.map(text => alphabet.fold(text))
-  start = @history.size
-  var so_far = Int(style)
+  var coded = List<u8>(), so_far = Int(style)
   @recent = Int(style)
   loop {
-    done = @history.size - start
+    done = coded.size
     if done > 2 * max_size { fail Garbled {} }
     contexts = @contexts(style, setting, so_far, done)
-    symbol = @code_symbol(edit channel, style, contexts, symbols.map(all => all[done]))
+
+    // At the start of a text, the program around it is all that there is to go on.
+    keys = if done < 4 {
+      [hash([so_far, setting.narrow]), so_far]
+    } else {
+      [@recent, @recent & 0xffff_ffff]
+    }
+
+    guesses = @repeats.ask(0, keys)
+    symbol = @code_symbol(edit channel, style, contexts, guesses, symbols.map(all => all[done]))
+    coded.push(symbol)
     @remember(symbol)
-    if symbol == alphabet.end_mark { return alphabet.unfold_case(@history[start..]) }
+    if symbol == alphabet.end_mark { return alphabet.unfold_case(coded) }
     so_far = hash([so_far, symbol])
   }
 }
@@ -86,13 +96,19 @@ fn Speller.code_symbol(
   edit channel: Channel,
   style: Style,
   contexts: [Int; context_count],
+  symbol_guesses: [Guess; 2],
   actual: u8?,
 ) -> u8 {
   var code: Code = 1
   loop {
     keyed = arrays.map(contexts, context => hash([context, code]))
     kind = if code == 1 { 0 } else { min(code - 0x1c, 3) }
-    question = Question { part: style.part, kind, contexts: keyed }
+    guesses = arrays.map(symbol_guesses, guess => {
+      answer = alphabet.next_nibble(u8(guess.answer), code) else return Guess {}
+      Guess { ..guess, answer }
+    })
+
+    question = Question { part: style.part, kind, contexts: keyed, guesses }
     nibble = if actual is some(symbol) { alphabet.next_nibble(symbol, code) } else { none }
     code = code * 16 + channel.code_nibble(edit @mixers[Int(style)], question, nibble)
     if alphabet.symbol_for(code) is some(symbol) { return symbol }
@@ -100,7 +116,7 @@ fn Speller.code_symbol(
 }
 
 fn Speller.remember(edit self, symbol: u8) {
-  @history.push(symbol)
+  @repeats.tell(symbol)
   @recent = (@recent <<% 8) | symbol
   [word, previous, _] = @words
   if symbol is 'a'..='z' | 0x80..=0xff {

@@ -1,5 +1,5 @@
 // Sums up the part of the tree that has been coded, as contexts for what comes next.
-import ./channel { hash }
+import ./channel { Guess, hash }
 import ./grammar { Place, Rule }
 import ./naming { Clues }
 import ./spelling { Setting }
@@ -105,6 +105,10 @@ fn Trail.site(self, place: Place) -> Int {
   hash([place, @frame.current.site, @frame.current.kind, @frame.current.operator])
 }
 
+// Keys to find an earlier stretch by: one with the same words, and one that only has the same
+// shape.
+pub fn Trail.repeat_keys(self) -> [Int; 2] { [hash(@tokens), @shapes] }
+
 // Contexts for which production a rule takes. `comment` is a hash of the latest comment.
 pub fn Trail.node_contexts(self, place: Place, comment: Int) -> [Int; 12] {
   Frame { opening, owner, index, current, previous } = @frame
@@ -125,7 +129,7 @@ pub fn Trail.node_contexts(self, place: Place, comment: Int) -> [Int; 12] {
   ]
 }
 
-pub fn Trail.clues(self, place: Place, comment: Int) -> Clues {
+pub fn Trail.clues(self, place: Place, comment: Int, guesses: [Guess; 2]) -> Clues {
   Frame { opening, owner, index, current, previous } = @frame
   site = @site(place)
   argument = hash([site, owner, index, opening])
@@ -136,11 +140,14 @@ pub fn Trail.clues(self, place: Place, comment: Int) -> Clues {
       hash([place, hash(@tokens[..3]), @words[1]]),
       hash([place, @tokens[0], @words[0]]),
       argument,
+      // Where copied code has renamed a word, it's likely to do so again.
+      guesses[1].answer,
       hash([site, current.subject, current.left_word]),
       hash([place, current.shape, previous.subject]),
       hash([place, comment]),
       site,
     ],
+    guesses,
     setting: Setting { broad: site, narrow: hash([argument, @words[0]]) },
   }
 }
