@@ -2,7 +2,8 @@
 // contexts, and mixing those opinions with weights that are learned as it goes.
 //
 // The archive's format depends on every number and every floating-point operation here.
-import ./arithmetic { Coder }
+import cpu/simd
+import ./arithmetic { Chance, Coder, certain }
 import ./counters { Counter }
 import ./ledger { Ledger, Part }
 
@@ -33,9 +34,6 @@ pub type Strength = Int where 0 <= it <= max_strength
 // guess.
 pub data Guess { answer: Int = 0, strength: Strength = 0 }
 
-// A guess has a state for each strength and each bit that it may expect.
-const guess_states = 2 * (max_strength + 1)
-
 // What a model knows as it asks for a value. `kind` is the sort of question, and picks the weights.
 pub data Question {
   part: Part,
@@ -44,38 +42,43 @@ pub data Question {
   guesses: [Guess; guess_count] = [Guess {}; guess_count],
 }
 
-type Weights = [F32; 2 * lanes]
+data Weights { opinions: [F32; lanes] = [0.0; lanes], corrections: [F32; lanes] = [0.0; lanes] }
+
+inline fn Weights.learn(edit self, opinions: [F32; lanes], corrections: [F32; lanes], step: F32) {
+  for k in 0..lanes {
+    @opinions[k] += opinions[k] * step
+    @corrections[k] += corrections[k] * step
+  }
+}
 
 // What one model has learned about how far to trust each context. A decision's weights are the sum
-// of one set from each list, so that a rare situation starts from what the common ones have taught.
+// of three sets, so that a rare situation starts from what the common ones have taught.
 pub type Mixer {
   salt: Int,
   by_node: List<Weights>,
-  by_guesses: List<Weights>,
-  by_novelty: List<Weights>,
-  by_history: List<F32>,
+  by_kind: List<Weights>,
+  // This is indexed by how many of the contexts have been seen before.
+  by_experience: List<Weights> = List.filled(lanes + 1, Weights {}),
+  by_state: Box<[[F32; counters.state_count]; lanes]> =
+    Box.of([[F32(0); counters.state_count]; lanes]),
 }
 
 // Models with different names don't share counters.
 pub fn Mixer.new(name: Str, kinds: Size) -> Mixer {
-  var start = [F32(0); 2 * lanes]
-  for lane in 0..lanes { (start[lane], start[lanes + lane]) = (0.15, 1.0) }
   Mixer {
     salt: hash(name.bytes.map(byte => Int(byte))),
-    by_node: List.filled(kinds * line_size, start),
-    by_guesses: List.filled(guess_states * guess_states, [F32(0); 2 * lanes]),
-    by_novelty: List.filled(max_contexts + 1, [F32(0); 2 * lanes]),
-    by_history: List.filled(lanes * counters.history_count, F32(0)),
+    by_node: List.filled(kinds * line_size, Weights {}),
+    by_kind: List.filled(kinds, Weights { opinions: [0.15; lanes], corrections: [1.0; lanes] }),
   }
 }
 
 // Where a question's counters are. A node's counter is at `start ^ node`.
-data Lines { count: Size, starts: [Int; lanes], tags: [u8; lanes] }
+data Lines { count: Size, starts: [Int; lanes], tags: [u32; lanes] }
 
 pub type Channel { pub coder: Coder, pub ledger: Ledger, counters: List<Counter> }
 
 pub fn Channel.new(take coder: Coder, counter_count: Size) -> Channel {
-  require counter_count.is_power_of_two(), counter_count >= line_size
+  require counter_count.is_power_of_two(), line_size <= counter_count <= 1 << 24
 
   Channel { coder, ledger: Ledger.new(), counters: List.filled(counter_count, Counter.unused()) }
 }
@@ -148,9 +151,9 @@ fn Channel.find_lines(self, mixer: Mixer, question: Question) -> Lines {
 
   var lines = Lines { count: question.contexts.size, starts: [0; lanes], tags: [0; lanes] }
   for lane, context in question.contexts {
-    key = hash([mixer.salt +% lane, context])
-    lines.starts[lane] = (key >> 32) & (@counters.size - 1)
-    lines.tags[lane] = u8.wrap(key >> 24)
+    key = hash([context +% mixer.salt *% (2 * lane + 1)])
+    lines.starts[lane] = (key >> 40) & (@counters.size - 1)
+    lines.tags[lane] = u32((key >> 32) & 0xff)
     @counters.prefetch(lines.starts[lane])
   }
 
@@ -162,14 +165,17 @@ const steps_per_unit = 128
 
 const chances: List<u16> = List.filled_by(2 * max_log_odds * steps_per_unit + 1, step => {
   log_odds = F64(step) / F64(steps_per_unit) - F64(max_log_odds)
-  u16(
-    (F64(arithmetic.certain) / (1.0 + (-log_odds).exp())).round()
-      .to_int_clamped(1, arithmetic.certain - 1)
-  )
+  u16((F64(certain) / (1.0 + (-log_odds).exp())).round().to_int_clamped(1, certain - 1))
 })
 
-const weight_rate: F32 = 0.004
-const history_rate: F32 = 0.02
+// How fast each thing is learned. These were tuned on teams of 4 KB to 400 KB.
+const node_rate: F32 = 0.005
+const shared_rate: F32 = 0.002
+const state_rate: F32 = 0.008
+
+// A decision that's predicted this well teaches nothing. Skipping it is faster, and packs smaller
+// too.
+const negligible_error: F32 = 0.004
 
 simd fn Channel.code_bit(
   edit self,
@@ -180,62 +186,65 @@ simd fn Channel.code_bit(
   guessed: [Int; guess_count],
   actual: Bool?,
 ) -> Bool {
-  var inputs = [F32(0); 2 * lanes], seen = [Counter.unused(); lanes], histories = [0; lanes]
-  var novelty = 0
-  for lane in 0..lines.count {
-    counter = @counters[lines.starts[lane] ^ node].claimed_by(lines.tags[lane])
-    seen[lane] = counter
-    histories[lane] = lane * counters.history_count + counter.history()
-    inputs[lane] = counter.log_odds()
-    inputs[lanes + lane] = mixer.by_history[histories[lane]]
-    novelty += Int(counter.count() == 0)
+  simd.enable_gathers()
+
+  var seen = [Counter.unused(); lanes]
+  for lane in 0..lines.count { seen[lane] = @counters[lines.starts[lane] ^ node] }
+  for lane in 0..lanes { seen[lane] = seen[lane].claimed_by(lines.tags[lane]) }
+
+  // A lane has two inputs: what its counter says, and a correction that's learned for the counter's
+  // state.
+  var opinions = [F32(0); lanes], corrections = [F32(0); lanes], states = [u32(0); lanes]
+  var experienced: u32 = 0
+  for lane in 0..lanes {
+    opinions[lane] = seen[lane].log_odds()
+    states[lane] = seen[lane].state()
+    experienced += min(seen[lane].count(), 1)
   }
 
   for i, state in guessed {
-    lane = max_contexts + i
-    histories[lane] = lane * counters.history_count + state
-    inputs[lane] = if state == 0 { 0.0 } else if state & 1 == 1 { 1.0 } else { -1.0 }
-    inputs[lanes + lane] = mixer.by_history[histories[lane]]
+    states[max_contexts + i] = u32(state)
+    opinions[max_contexts + i] = if state == 0 { 0.0 } else if state & 1 == 1 { 1.0 } else { -1.0 }
   }
 
-  inputs[lanes - 1] = 1.0
+  for lane in 0..lanes { corrections[lane] = mixer.by_state[lane][states[lane] & 255] }
+
   edit by_node = mixer.by_node[question.kind * line_size + node]
-  edit by_guesses = mixer.by_guesses[guessed[0] * guess_states + guessed[1]]
-  edit by_novelty = mixer.by_novelty[novelty]
-  var products = [F32(0); 2 * lanes]
-  for k in 0..2 * lanes {
-    products[k] = inputs[k] * (by_node[k] + by_guesses[k] + by_novelty[k])
+  edit by_kind = mixer.by_kind[question.kind]
+  edit by_experience = mixer.by_experience[experienced]
+  var terms = [F32(0); lanes]
+  for k in 0..lanes {
+    terms[k] = opinions[k] * (by_node.opinions[k] + by_kind.opinions[k] + by_experience.opinions[k])
+      + corrections[k] * (
+        by_node.corrections[k] + by_kind.corrections[k] + by_experience.corrections[k]
+      )
   }
 
-  var sums = [F32(0); 8]
-  for k in 0..8 {
-    sums[k] = (products[k] + products[8 + k]) + (products[16 + k] + products[24 + k])
-  }
-
-  log_odds =
-    ((sums[0] + sums[4]) + (sums[1] + sums[5])) + ((sums[2] + sums[6]) + (sums[3] + sums[7]))
-  step = (log_odds + F32(max_log_odds)) * F32(steps_per_unit) + 0.5
-  chance = Int(chances[step.to_int_clamped(0, chances.size - 1)])
-
+  chance = chance_for(sum_in_pairs(terms))
   bit = @coder.code(actual, chance)
-  @ledger.charge(
-    question.part,
-    F64(if bit { chance } else { arithmetic.certain - chance }) / F64(arithmetic.certain),
-  )
+  error = F32(Int(bit) * certain - chance) / F32(certain)
+  @ledger.charge(question.part, 1.0 - F64(error.abs()))
+  if error.abs() < negligible_error { return bit }
 
-  error = F32(Int(bit) * arithmetic.certain - chance) / F32(arithmetic.certain)
-  for k in 0..2 * lanes {
-    change = inputs[k] * (error * weight_rate)
-    by_node[k] += change
-    by_guesses[k] += change
-    by_novelty[k] += change
+  by_node.learn(opinions, corrections, error * node_rate)
+  by_kind.learn(opinions, corrections, error * shared_rate)
+  by_experience.learn(opinions, corrections, error * shared_rate)
+  for lane in 0..lanes {
+    mixer.by_state[lane][states[lane] & 255] += error * state_rate
   }
 
-  for lane in 0..lines.count {
-    @counters[lines.starts[lane] ^ node] = seen[lane].after(bit)
-    mixer.by_history[histories[lane]] += error * history_rate
-  }
-
-  for lane in max_contexts..lanes { mixer.by_history[histories[lane]] += error * history_rate }
+  for lane in 0..lanes { seen[lane] = seen[lane].after(bit) }
+  for lane in 0..lines.count { @counters[lines.starts[lane] ^ node] = seen[lane] }
   bit
+}
+
+inline fn sum_in_pairs(terms: [F32; lanes]) -> F32 {
+  var sums = [F32(0); 8]
+  for k in 0..8 { sums[k] = terms[k] + terms[8 + k] }
+  ((sums[0] + sums[4]) + (sums[1] + sums[5])) + ((sums[2] + sums[6]) + (sums[3] + sums[7]))
+}
+
+inline fn chance_for(log_odds: F32) -> Chance {
+  step = (log_odds + F32(max_log_odds)) * F32(steps_per_unit) + 0.5
+  chances[step.to_int_clamped(0, chances.size - 1)]
 }

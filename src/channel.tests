@@ -39,10 +39,10 @@ test "what's written is read back, even when contexts collide" (values: List<Val
 }
 
 test "a pattern is learned, and the ledger agrees with the bytes written" {
-  var writer = Channel.new(Coder.encoder(), 1 << 12)
+  var writer = Channel.new(Coder.encoder(), 1 << 16)
   _ = code_all(edit writer, List.filled_by(4000, i => Value.nibble(i * 7 % 16)), false)
   bytes = writer.ledger.cost(:names).bits / 8.0
   expect writer.ledger.cost(:syntax).bits == 0.0
   size = F64(writer.coder.finish().size)
-  expect size < 100.0 and size.is_near(bytes, 1.0)
+  expect size < 50.0 and size.is_near(bytes, 1.0)
 }

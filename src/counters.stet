@@ -4,6 +4,8 @@
 //   bits 10 to 23   the probability that the next bit is true
 //   bits 4 to 9     how many bits have been seen, up to 63
 //   bits 0 to 3     the last four of them
+import arrays
+
 pub type Counter { bits: u32 }
 
 const max_count = 63
@@ -11,47 +13,44 @@ const one = 1 << 14
 
 pub fn Counter.unused() -> Counter { Counter.fresh(0) }
 
-fn Counter.fresh(tag: u8) -> Counter { Counter { bits: (u32(tag) << 24) | u32((one / 2) << 10) } }
+inline fn Counter.fresh(tag: u32) -> Counter {
+  Counter { bits: (tag <<% 24) | u32((one / 2) << 10) }
+}
 
 // Returns this counter if it has the tag, and otherwise a new one to replace it.
-pub inline fn Counter.claimed_by(self, tag: u8) -> Counter {
-  if @bits >> 24 == tag { self } else { Counter.fresh(tag) }
+pub inline fn Counter.claimed_by(self, tag: u32) -> Counter {
+  Counter { bits: if @bits >> 24 == tag { @bits } else { Counter.fresh(tag).bits } }
 }
 
-inline fn Counter.probability(self) -> Int { Int(@bits >> 10) & (one - 1) }
-pub inline fn Counter.count(self) -> Int { Int(@bits >> 4) & max_count }
+inline fn Counter.probability(self) -> u32 { (@bits >> 10) & (one - 1) }
+pub inline fn Counter.count(self) -> u32 { (@bits >> 4) & max_count }
 
-const log_odds_table: [F32; 4096] = log_odds_by_probability()
-
-fn log_odds_by_probability() -> [F32; 4096] {
-  var result_table = [F32(0); 4096]
-  for i in 0..4096 {
-    result_table[i] = F32(((F64(i) + 0.5) / (4095.5 - F64(i))).ln())
-  }
-
-  result_table
-}
+const log_odds_table: [F32; 4096] =
+  arrays.filled_by(i => F32(((F64(i) + 0.5) / (4095.5 - F64(i))).ln()))
 
 pub inline fn Counter.log_odds(self) -> F32 { log_odds_table[@probability() >> 2] }
 
-pub const history_count = 256
+pub const state_count = 256
 
-// Sums up how much has been seen and what came last, as a number below `history_count`.
-pub inline fn Counter.history(self) -> Int { (min(@count(), 15) << 4) | Int(@bits & 15) }
+// Sums the counter up as a number below `state_count`: roughly how much it has seen, roughly what
+// it predicts, and the last two bits.
+pub inline fn Counter.state(self) -> u32 {
+  count = @count()
+  experience =
+    min(count, 3) + u32(count >= 4) + u32(count >= 8) + u32(count >= 16) + u32(count >= 48)
+  (experience << 5) | ((@probability() >> 11) << 2) | (@bits & 3)
+}
 
-// How far each bit moves the probability, out of 65,536. Early bits move it most.
-const rates: List<Int> = List.filled_by(max_count + 1, count => 131_072 / (2 * count + 3))
-
+// Each bit moves the probability 1 / (count + 1.2) of the way to certainty, so early bits move it
+// most.
 pub inline fn Counter.after(self, bit: Bool) -> Counter {
   count = @count()
   before = @probability()
-  probability = if bit {
-    before + (((one - 1 - before) * rates[count] + 65_535) >> 16)
-  } else {
-    before - ((before * rates[count] + 65_535) >> 16)
+  room = if bit { one - 1 - before } else { before }
+  step = u32((F32(room) / (F32(count) + 1.2) + 0.99).to_int_clamped(0, one - 1))
+  probability = if bit { before +% step } else { before -% step }
+  recent = ((@bits & 7) << 1) | u32(bit)
+  Counter {
+    bits: (@bits & 0xff00_0000) | (probability <<% 10) | (min(count + 1, max_count) << 4) | recent,
   }
-
-  recent = (Int(@bits & 7) << 1) | Int(bit)
-  state = (probability << 10) | (min(count + 1, max_count) << 4) | recent
-  Counter { bits: (@bits & 0xff00_0000) | u32(state) }
 }

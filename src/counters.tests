@@ -8,7 +8,7 @@ test "a counter keeps its tag, and follows the bits that it sees" (bits: List<Bo
       next.log_odds() <= counter.log_odds()
     }
 
-    expect next.history() % 2 == Int(bit)
+    expect next.state() < state_count and next.state() % 2 == u32(bit)
     counter = next
   }
 
