@@ -110,7 +110,7 @@ fn Codec.code_choice(
   count: Size,
   actual: Int?,
 ) -> Size {
-  contexts = @trail.node_contexts(place, @page.last_comment)
+  contexts = @trail.node_contexts(place)
   guesses = @repeats.ask(u32(2 * place), @trail.repeat_keys())
   choice =
     @channel.code_choice(edit @mixer, Question { part, kind, contexts, guesses }, count, actual)
@@ -169,7 +169,7 @@ fn Codec.pool_of_use(self, name: [u8]) -> Pool {
 
 fn Codec.code_word(edit self, place: Place, token: Token, pool: Pool, actual: Leaf?) -> WordId {
   guesses = @repeats.ask(u32(2 * place + 1), @trail.repeat_keys())
-  clues = @trail.clues(place, @page.last_comment, guesses)
+  clues = @trail.clues(place, guesses)
   word = @namer.code(edit @channel, edit @speller, pool, clues, @page.room(), actual?.text)
   @repeats.tell(u32(word))
   part: Part = if token == :identifier { :names } else { :literals }

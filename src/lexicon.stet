@@ -42,7 +42,7 @@ data Word {
 // `recent` has the members that were used last, latest first. `members` includes any that are
 // shadowed.
 data Members { members: List<WordId> = [], recent: List<WordId> = [] }
-const max_recent = 16
+const max_recent = 24
 
 // `shadowed` is the declaration that this one hides, as its pool and its position there.
 data Declaration { word: WordId, pool: Pool, shadowed: (Pool, u32)? }

@@ -6,7 +6,7 @@ import ./channel { Channel, Guess, Mixer, Question, hash }
 import ./lexicon { Lexicon, Pool, WordId }
 import ./spelling { Setting, Speller, Style }
 
-pub const clue_count = 9
+pub const clue_count = 6
 
 // What the program says about the next word. `site` is where it stands in the grammar, and
 // `contexts` go from the most telling to the most general.
@@ -24,8 +24,8 @@ data Usage { count: Size = 0, time: Size = 0, site: Int = 0 }
 data Candidate { word: WordId, sources: Int }
 
 // This many contexts remember the word that came last in them.
-const follower_contexts = 5
-const follower_bits = 18
+const follower_contexts = 4
+const follower_bits = 16
 
 pub type Namer {
   pub lexicon: Lexicon = Lexicon.new(),
@@ -58,8 +58,12 @@ pub fn Namer.code(
   actual: [u8]?,
 ) -> WordId {
   member = if actual is some(text) { @find_member(pool, text) } else { none }
-  is_known =
-    pool.is_scoped or @code_is_known(edit channel, pool, clues, actual.map(_ => member is not none))
+  is_known = match pool {
+    :number => false  // Digits are predicted better than whole numbers are.
+    _ if pool.is_scoped => true
+    else => @code_is_known(edit channel, pool, clues, actual.map(_ => member is not none))
+  }
+
   word = if is_known {
     @code_member(edit channel, pool, clues, member)
   } else {
@@ -206,8 +210,7 @@ fn Namer.code_position(
     contexts = [
       node,
       hash([node, clues.site]),
-      hash([node, clues.contexts[2]]),
-      hash([node, clues.contexts[3]]),
+      hash([node, clues.contexts[1]]),
       hash([Int(pool), shift, min((8 * (size - upper_half)) >> shift, 8)]),
     ]
     question = Question { part: style_of(pool).part, kind: Int(pool), contexts }

@@ -11,7 +11,7 @@ data Match { next: Size, length: Size, misses: u8 = 0 }
 // A match is kept, in place of a later one, while it has been right this many times in a row.
 const trusted_length = 16
 const max_verified = 32
-const slot_bits = 18
+const slot_bits = 16
 
 // There are two matches, which the caller looks for by different keys.
 pub type Repeats {
@@ -52,7 +52,7 @@ fn Repeats.better_match(self, current: Match?, earlier: Size) -> Match? {
     length += 1
   }
 
-  if kept is some(it) and length < it.length + 4 * Int(it.misses.count_ones() <= 2) { return kept }
+  if kept is some(it) and length < it.length { return kept }
   Match { next: earlier, length }
 }
 

@@ -128,7 +128,7 @@ fn Page.contexts(
   progress: Progress,
   last_gap: Int,
   setting: Setting,
-) -> [Int; 9] {
+) -> [Int; 8] {
   bracket = @bracket()
   column = @column()
   shape = hash([progress.summary(), Int(@is_indenting)])
@@ -139,7 +139,6 @@ fn Page.contexts(
     hash([here, Int(next.closes_bracket()), Int(bracket.token)]),
     hash([here, pair, last_gap]),
     hash([here, Int(@previous), setting.broad, min(@brackets.size, 3)]),
-    hash([here, setting.narrow]),
     hash([here, pair, bracket.last_break]),
     hash([here, Int(@previous), column / 8]),
     hash([shape, pair, if @is_indenting { column - @indentation } else { progress.run }]),

@@ -77,16 +77,16 @@ fn Speller.contexts(
   [word, previous, earlier] = @words
   last = @recent & 0xff
   [
+    Int(style),
     hash([Int(style), last]),
     @recent & 0xffff,
     @recent & 0xff_ffff,
-    @recent & 0xffff_ffff,
-    @recent & 0xffff_ffff_ffff,
+    @recent & 0xff_ffff_ffff,
     hash([word, last]),
-    hash([word, last, previous]),
+    hash([word, last, Int(style)]),
+    hash([word, previous]),
     hash([word, last, earlier]),
     hash([so_far, setting.broad]),
-    hash([so_far, setting.narrow]),
     hash([Int(style), min(done / 4, 30), Int(word == 0)]),
   ]
 }

@@ -37,7 +37,7 @@ pub type Trail {
   frame: Frame = Frame {},
   outer: List<Frame> = [],
   // The latest tokens and words, latest first.
-  tokens: [Int; 6] = [0; 6],
+  tokens: [Int; 4] = [0; 4],
   words: [Int; 2] = [0; 2],
   // A byte for each of the latest tokens, which leaves out their words.
   shapes: Int = 0,
@@ -107,44 +107,40 @@ fn Trail.site(self, place: Place) -> Int {
 
 // Keys to find an earlier stretch by: one with the same words, and one that only has the same
 // shape.
-pub fn Trail.repeat_keys(self) -> [Int; 2] { [hash(@tokens), @shapes] }
+pub fn Trail.repeat_keys(self) -> [Int; 2] {
+  [hash(@tokens), hash([@frame.current.shape, @frame.previous.shape])]
+}
 
-// Contexts for which production a rule takes. `comment` is a hash of the latest comment.
-pub fn Trail.node_contexts(self, place: Place, comment: Int) -> [Int; 12] {
+// Contexts for which production a rule takes.
+pub fn Trail.node_contexts(self, place: Place) -> [Int; 9] {
   Frame { opening, owner, index, current, previous } = @frame
   site = @site(place)
   [
+    hash([place, @shapes & 0xff]),
     hash([site, opening, min(current.operator_count, 3)]),
     hash([place, @tokens[0], @words[0]]),
-    hash([site, @words[0], current.left_word]),
     hash([place, owner, opening, index, current.shape]),
-    hash([place, hash(@tokens[..3])]),
-    hash([place, hash(@tokens)]),
+    hash([place, owner, index]),
     hash([site, @shapes & 0xff_ffff]),
-    hash([place, @shapes]),
     hash([place, current.exact, owner, index]),
     hash([place, current.shape, previous.shape]),
     hash([site, opening, min(index, 6), previous.kind, min(@outer.size, 5)]),
-    hash([place, comment, index, current.shape]),
   ]
 }
 
-pub fn Trail.clues(self, place: Place, comment: Int, guesses: [Guess; 2]) -> Clues {
-  Frame { opening, owner, index, current, previous } = @frame
+pub fn Trail.clues(self, place: Place, guesses: [Guess; 2]) -> Clues {
+  Frame { opening, owner, index, current, .. } = @frame
   site = @site(place)
   argument = hash([site, owner, index, opening])
   Clues {
     site,
     contexts: [
-      hash([place, hash(@tokens)]),
       hash([place, hash(@tokens[..3]), @words[1]]),
       hash([place, @tokens[0], @words[0]]),
       argument,
       // Where copied code has renamed a word, it's likely to do so again.
       guesses[1].answer,
       hash([site, current.subject, current.left_word]),
-      hash([place, current.shape, previous.subject]),
-      hash([place, comment]),
       site,
     ],
     guesses,
@@ -157,6 +153,6 @@ pub fn Trail.gap_setting(self, place: Place) -> Setting {
   Frame { opening, current, previous, .. } = @frame
   Setting {
     broad: hash([place, opening, if current.shape == 0 { previous.kind } else { 0 }]),
-    narrow: hash([place, current.kind, hash(@tokens[..4])]),
+    narrow: hash([place, current.kind, hash(@tokens)]),
   }
 }
