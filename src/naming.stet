@@ -6,7 +6,7 @@ import ./channel { Channel, Guess, Mixer, Question, hash }
 import ./lexicon { Lexicon, Pool, WordId }
 import ./spelling { Setting, Speller, Style }
 
-pub const clue_count = 6
+pub const clue_count = 5
 
 // What the program says about the next word. `site` is where it stands in the grammar, and
 // `contexts` go from the most telling to the most general.

@@ -44,6 +44,7 @@ pub fn Speller.code(
   symbols = actual.map(text => alphabet.fold(text))
   var coded = List<u8>(), so_far = Int(style)
   @recent = Int(style)
+  if style != :comment { @words = [0, Int(style), 0] }  // Only prose carries on from the last text.
   loop {
     done = coded.size
     if done > 2 * max_size { fail Garbled {} }
@@ -85,7 +86,7 @@ fn Speller.contexts(
     hash([word, last]),
     hash([word, last, Int(style)]),
     hash([word, previous]),
-    hash([word, last, earlier]),
+    if style == :comment { hash([word, last, earlier]) } else { hash([so_far, setting.narrow]) },
     hash([so_far, setting.broad]),
     hash([Int(style), min(done / 4, 30), Int(word == 0)]),
   ]

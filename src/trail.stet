@@ -17,8 +17,6 @@ data Phrase {
   subject: Int = 0,
   operator: Int = 0,
   operator_count: Size = 0,
-  // The last word before that operator.
-  left_word: Int = 0,
 }
 
 // What's known inside one pair of brackets.
@@ -55,7 +53,7 @@ pub fn Trail.add_node(edit self, place: Place, rule: Rule, choice: Size) {
     }
     :expression => (phrase.site, phrase.operator, phrase.operator_count) = (place, 0, 0)
     :operator => {
-      (phrase.operator, phrase.left_word) = (1 + choice, @words[0])
+      phrase.operator = 1 + choice
       phrase.operator_count += 1
     }
     else => {}
@@ -129,7 +127,7 @@ pub fn Trail.node_contexts(self, place: Place) -> [Int; 9] {
 }
 
 pub fn Trail.clues(self, place: Place, guesses: [Guess; 2]) -> Clues {
-  Frame { opening, owner, index, current, .. } = @frame
+  Frame { opening, owner, index, .. } = @frame
   site = @site(place)
   argument = hash([site, owner, index, opening])
   Clues {
@@ -140,7 +138,6 @@ pub fn Trail.clues(self, place: Place, guesses: [Guess; 2]) -> Clues {
       argument,
       // Where copied code has renamed a word, it's likely to do so again.
       guesses[1].answer,
-      hash([site, current.subject, current.left_word]),
       site,
     ],
     guesses,
