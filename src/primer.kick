@@ -9,6 +9,65 @@
  * Version 2.1: fixed a bug where two robots would both go for the same ball.
  */
 
+// The rules of the competition say that each side has eleven robots, and that a match is played in two
+// halves of equal length. There is no communication with the coach during play, except for short
+// messages between teammates. If you want to understand how it works, start with the main loop at the
+// bottom and read upwards. Please keep the comments up to date when you add, remove or modify anything.
+//
+// How it works: on every frame we update our model of the world from the latest sensor readings, then
+// assign a role to each robot, and finally execute the action that has the highest expected value. The
+// camera is noisy and sometimes loses sight of things, so the estimate is smoothed with a simple filter.
+// Old information is thrown away after a timeout. A negative index means that nothing was found, and an
+// invalid argument is silently ignored instead of causing an error. By default the current state is kept
+// unless something else is explicitly required. This function should only be called once per cycle.
+//
+// Known problems: the path planning is quite slow when many objects are close together, and a robot can
+// get stuck against the boundary or collide with another one while turning. It might be possible to solve
+// this by caching the previous result, but we haven't had enough time to test that properly. It's a bit of
+// a hack, and I'm not sure why it helps. We've tried several different approaches, including machine
+// learning, and none of them seemed to make much difference. Maybe someone will have a better idea.
+// Be careful: these parameters depend on each other, and even a small adjustment may break something.
+//
+// Tactics: when we are losing, push everyone forward, take more risks and shoot early. When we are ahead,
+// sit back, slow the game down and protect the lead. Press high if their defenders are weak under
+// pressure, otherwise fall back and block the passing lanes. The wingers should stay wide and cross into
+// the centre, while the full backs overlap on the outside. Always leave one man covering the counter
+// attack. Track the nearest runner, hold the line, close down the shot, and don't commit a foul inside
+// the area, because a penalty or a yellow card is worse than conceding a corner. From a set piece, aim
+// low and hard at the far post, then look for the rebound. A quick one-two usually beats a static wall.
+//
+// Implementation details: initialize the table before the first iteration, and make a copy if you need to
+// sort it. Compute the minimum and maximum, convert from degrees, scale by a constant factor, and round to
+// the nearest integer. Compare the squared distance with the threshold, since that is cheaper and gives the
+// same answer. The remaining elements are stored in a queue, ordered by priority. Returns true on success
+// and false if the operation failed. Handle the special case where both values are exactly equal. See the
+// documentation above for an example, and the following section for a description of the algorithm.
+//
+// ability acceleration accept access accuracy across active actually adjust advance advantage aggressive
+// ahead allowed almost alone along already alternative amount apply approach approximately attempt
+// automatically available away backward balance battery become begin beginning behavior being believe
+// beyond bias bonus bounds build calibration candidate cannot captain carry challenge charge choice circle
+// clean collision column combine command common complete condition confidence configuration consider
+// control cooldown coordinates correct cost course create curve cut damping data decision decrease deep
+// delay delta desired detect determine diagonal difficult directly disable does done draw drift drive drop
+// duration easy effect effort either emergency enable ensure entry especially evaluate event existing
+// extra face facing fairly faster feed flag flank flat focus form four frequency friend front future gain
+// generate global good gradient great grid ground group guard guess happen head height hit home horizontal
+// however identify idle immediately increase initial input interval item itself job join jump key know large
+// lateral launch league least legal light limit local location lock logic lookahead loose margin matter
+// memory method mirror miss mode moment momentum motion motor movement name narrow necessary neighbour new
+// next normal obvious occur often opposite option orientation original output over overshoot pair part
+// partner past pattern penalize percent perfect perform period perpendicular phase pick plan post practice
+// prevent probability process progress projection provide pull quality quickly range rate ratio ready real
+// really recent record recover reduce reference region relative release repeat replace report respond
+// restart retreat reverse rival rotation rough round row sample search season select send sequence setting
+// shadow shape share sharp should show signal similar single situation slightly smooth soft soon source
+// spare specific spot spread sprint square stand standard status steady straight strength string strong
+// structure such sum sweeper system tackle task temporary thanks theory those though threat tight tired
+// tolerance top touch tournament training trajectory transition trap travel triangle trick trigger try tune
+// twice type unit until useful valid variable velocity vertical view visible vision warning watch weight
+// wheel whatever whenever whose width window within worst worth write wrong yet zone
+
 team "Example United";
 
 // ---------------------------------------------------------------------------
