@@ -7,26 +7,24 @@ import ./lexer
 import ./spelling { Setting, Speller }
 import ./tokens { Token }
 
-// A gap is a series of these. The rest of a comment is spelled out after its opening.
-table Piece       | text: Str {
-  end             | ""
-  space           | " "
-  line_feed       | "\n"
-  line_comment    | "//"
-  carriage_return | "\r"
-  tab             | "\t"
-  block_comment   | "/*"
-  byte_order_mark | "\u{feff}"
-}
+// A gap is a series of these. The rest of a comment is spelled out after its opening. The `other`
+// pieces are the kind of blank or line break that the file wasn't using, and it's taken to go on
+// using that.
+type Piece =
+  | end
+  | blank
+  | line_break
+  | line_comment
+  | other_blank
+  | other_line_break
+  | block_comment
+  | carriage_return
+  | byte_order_mark
 
 fn Piece.is_comment(self) -> Bool { self is :line_comment | :block_comment }
 
-// Returns the piece that `gap` begins with.
-fn first_piece(gap: [u8]) -> Piece {
-  if gap.is_empty() { return :end }
-  Piece.all[1..].first_where(piece => gap.starts_with(piece.text))
-    else panic("the lexer leaves only spacing and comments in a gap")
-}
+// How the file has been laid out lately. `step` is how much further a block is indented.
+data Habits { has_crlf: Bool = false, indents_with_tabs: Bool = false, step: Int = 4 }
 
 // The part of a gap that has been coded. `run` is how many times the last piece has come in a row.
 data Progress { last: Piece = :end, run: Size = 0, lines: Size = 0, comments: Size = 0 }
@@ -34,7 +32,7 @@ data Progress { last: Piece = :end, run: Size = 0, lines: Size = 0, comments: Si
 fn Progress.add(edit self, piece: Piece) {
   @run = if piece == @last { @run + 1 } else { 1 }
   @last = piece
-  @lines += Int(piece == :line_feed)
+  @lines += Int(piece == :line_break)
   @comments += Int(piece.is_comment())
 }
 
@@ -51,6 +49,7 @@ pub type Page {
   pub readonly last_comment: Int = 0,
   max_size: Size,
   mixer: Mixer = Mixer.new("spacing", 2 * Piece.all.size),
+  habits: Habits = Habits {},
   line_start: Size = 0,
   is_indenting: Bool = true,
   // The indentation of the last line that had anything on it.
@@ -75,6 +74,47 @@ pub fn Page.room(self) -> Size { @max_size - @text.size }
 fn Page.column(self) -> Size { @text.size - @line_start }
 fn Page.bracket(self) -> edit Bracket { @brackets[@brackets.size - 1] }
 
+fn Page.text_of(self, piece: Piece) -> Str {
+  from constants
+
+  has_tabs = @is_indenting and @habits.indents_with_tabs
+  match piece {
+    :end => ""
+    :blank | :other_blank => if has_tabs == (piece == :blank) { "\t" } else { " " }
+    :line_break | :other_line_break => if @habits.has_crlf == (piece == :line_break) {
+      "\r\n"
+    } else {
+      "\n"
+    }
+    :line_comment => "//"
+    :block_comment => "/*"
+    :carriage_return => "\r"
+    :byte_order_mark => "\u{feff}"
+  }
+}
+
+// Returns the piece that `gap` begins with.
+fn Page.first_piece(self, gap: [u8]) -> Piece {
+  if gap.is_empty() { return :end }
+  Piece.all[1..].first_where(piece => gap.starts_with(@text_of(piece)))
+    else panic("the lexer leaves only spacing and comments in a gap")
+}
+
+// Notes a change of habit, and returns what the piece is called from now on.
+fn Page.adopt(edit self, piece: Piece) -> Piece {
+  match piece {
+    :other_line_break => {
+      @habits.has_crlf = not @habits.has_crlf
+      :line_break
+    }
+    :other_blank if @is_indenting => {
+      @habits.indents_with_tabs = not @habits.indents_with_tabs
+      :blank
+    }
+    else => piece
+  }
+}
+
 // Codes the gap before the token `next`, and adds it to the page.
 pub fn Page.code_gap(
   edit self,
@@ -96,7 +136,7 @@ pub fn Page.code_gap(
       contexts,
     }
 
-    choice = rest.map(it => Int(first_piece(it)))
+    choice = rest.map(it => Int(@first_piece(it)))
     piece = Piece.all[channel.code_choice(edit @mixer, question, Piece.all.size, choice)]
     if piece == :end { break }
 
@@ -112,14 +152,24 @@ pub fn Page.code_gap(
 
       @code_comment(edit channel, edit speller, piece, comment_setting, rest)
     } else {
-      @write(edit channel, :spacing, piece.text)
+      @write(edit channel, :spacing, @text_of(piece))
     }
 
-    progress.add(piece)
+    progress.add(@adopt(piece))
   }
 
   @last_gaps[pair] = hash([progress.summary(), if progress.lines == 0 { progress.run } else { 0 }])
   if progress.lines > 0 { @bracket().last_break = progress.summary() }
+  if progress.lines > 0 and @previous == :open_brace and @column() > @bracket().indentation {
+    @habits.step = @column() - @bracket().indentation
+  }
+}
+
+// Says how the current column compares with the enclosing line's indentation, and with one step
+// further.
+fn Page.indentation_so_far(self) -> Int {
+  extra = @column() - @bracket().indentation
+  if extra <= 0 { extra.sign() } else { max(extra - @habits.step + 2, 1) }
 }
 
 fn Page.contexts(
@@ -132,7 +182,7 @@ fn Page.contexts(
   bracket = @bracket()
   column = @column()
   shape = hash([progress.summary(), Int(@is_indenting)])
-  offset = if @is_indenting { column - bracket.indentation } else { progress.run }
+  offset = if @is_indenting { @indentation_so_far() } else { progress.run }
   here = hash([shape, offset])
   pair = hash([Int(@previous), Int(next)])
   [
@@ -168,10 +218,10 @@ fn Page.code_comment(
   rest: [u8]?,
 ) {
   actual = rest.map(
-    it => it[opening.text.size..lexer.comment_size(it) else panic("the lexer saw it close")]
+    it => it[@text_of(opening).size..lexer.comment_size(it) else panic("the lexer saw it close")]
   )
   if not @is_indenting { @comment_column = @column() }
-  @write(edit channel, :comments, opening.text)
+  @write(edit channel, :comments, @text_of(opening))
   body = speller.code(edit channel, :comment, setting, @room(), actual)
   @write(edit channel, :comments, body)
   @last_comment = 0

@@ -25,7 +25,13 @@ fn read_back(source: [u8], max_size: Size) -> List<u8> {
 }
 
 test "every kind of gap is read back" {
-  source = each("", "\u{feff}\n", "a \t\r\r\n\n b", "a//\r\n// x\r\r\n/**//*/ \n*/b // end\r")
+  source = each(
+    "",
+    "a\n\t b\r\n \tc\t d\n",
+    "\u{feff}\n",
+    "a \t\r\r\n\n b",
+    "a//\r\n// x\r\r\n/**//*/ \n*/b // end\r",
+  )
   expect read_back(source, source.size) == source.bytes
 }
 
@@ -35,4 +41,11 @@ test "regular indentation costs under a bit a line" {
   source = "a \{\n  b \{\n    c;\n  }\n  d;\n}\n".repeat(100)
   cost = written(source).ledger.cost(:spacing)
   expect cost.source_bytes == 1800 and cost.bits < 600.0
+}
+
+test "tabs and CR LF cost little more than spaces and LF" {
+  source = "a \{\n    b \{\n        c;\n    }\n}\n".repeat(20)
+  other = source.replace("    ", "\t").replace("\n", "\r\n")
+  expect written(other).ledger.cost(:spacing).bits
+    < written(source).ledger.cost(:spacing).bits + 40.0
 }
