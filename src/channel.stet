@@ -93,7 +93,7 @@ pub fn Channel.code_choice(
 ) -> Size {
   require 1 <= count <= line_size
 
-  lines = @find_lines(mixer, question)
+  lines = @find_lines(mixer, question.contexts)
   for choice in 0..count - 1 {
     guessed =
       question.guess_states_by(answer => if answer >= choice { answer == choice } else { none })
@@ -108,12 +108,12 @@ pub fn Channel.code_choice(
 // Codes a yes or a no. A guess of 1 expects a yes.
 pub fn Channel.code_flag(edit self, edit mixer: Mixer, question: Question, actual: Bool?) -> Bool {
   guessed = question.guess_states_by(answer => answer == 1)
-  @code_bit(edit mixer, question, @find_lines(mixer, question), 0, guessed, actual)
+  @code_bit(edit mixer, question, @find_lines(mixer, question.contexts), 0, guessed, actual)
 }
 
 // Codes a number below 16, highest bit first.
 pub fn Channel.code_nibble(edit self, edit mixer: Mixer, question: Question, actual: Int?) -> Size {
-  lines = @find_lines(mixer, question)
+  lines = @find_lines(mixer, question.contexts)
   var node = 1
   for shift in reverse 0..4 {
     guessed = question.guess_states_by(answer => {
@@ -146,11 +146,15 @@ inline fn Question.guess_states_by(self, expected_bit: fn(Int) -> Bool?) -> [Int
   states
 }
 
-fn Channel.find_lines(self, mixer: Mixer, question: Question) -> Lines {
-  require question.contexts.size <= max_contexts
+// Starts fetching the counters for a question that's about to be asked, while its guesses are
+// looked up.
+pub fn Channel.prefetch(self, mixer: Mixer, contexts: [Int]) { _ = @find_lines(mixer, contexts) }
 
-  var lines = Lines { count: question.contexts.size, starts: [0; lanes], tags: [0; lanes] }
-  for lane, context in question.contexts {
+fn Channel.find_lines(self, mixer: Mixer, contexts: [Int]) -> Lines {
+  require contexts.size <= max_contexts
+
+  var lines = Lines { count: contexts.size, starts: [0; lanes], tags: [0; lanes] }
+  for lane, context in contexts {
     key = hash([context +% mixer.salt *% (2 * lane + 1)])
     lines.starts[lane] = (key >> 40) & (@counters.size - 1)
     lines.tags[lane] = u32((key >> 32) & 0xff)

@@ -111,6 +111,7 @@ fn Codec.code_choice(
   actual: Int?,
 ) -> Size {
   contexts = @trail.node_contexts(place)
+  @channel.prefetch(@mixer, contexts)
   guesses = @repeats.ask(u32(2 * place), @trail.repeat_keys())
   choice =
     @channel.code_choice(edit @mixer, Question { part, kind, contexts, guesses }, count, actual)

@@ -57,6 +57,7 @@ pub fn Speller.code(
       [@recent, @recent & 0xffff_ffff]
     }
 
+    channel.prefetch(@mixers[Int(style)], contexts)
     guesses = @repeats.ask(0, keys)
     symbol = @code_symbol(edit channel, style, contexts, guesses, symbols.map(all => all[done]))
     coded.push(symbol)
@@ -102,7 +103,12 @@ fn Speller.code_symbol(
 ) -> u8 {
   var code: Code = 1
   loop {
-    keyed = arrays.map(contexts, context => hash([context, code]))
+    keyed = if code == 1 {
+      contexts
+    } else {
+      arrays.map(contexts, context => hash([context, code]))
+    }
+
     kind = if code == 1 { 0 } else { min(code - 0x1c, 3) }
     guesses = arrays.map(symbol_guesses, guess => {
       answer = alphabet.next_nibble(u8(guess.answer), code) else return Guess {}
