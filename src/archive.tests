@@ -1,3 +1,5 @@
+const harbour: [u8] = embed "../examples/harbour.kick"
+const harbour_archive: [u8] = embed "../examples/harbour.kpk"
 const sample = "// Keep it simple.\nfn f(a) \{\n  say(\"go\", a + 1.5);\n}\n"
 
 test "a source comes back, and one that won't parse is turned away" {
@@ -17,16 +19,18 @@ test "every cut and every changed byte of a real archive is refused" {
 
 // Anyone can work out a checksum, so the decoder mustn't rely on it to stay out of trouble.
 test "forged contents are refused, or are a source of the size that they claim" (
-  at: u8,
+  at: u16,
   change: u8,
 ) {
-  var contents = copy container.open(pack(sample).archive)
-  contents[1 + Int(at) % (contents.size - 1)] ^= change
+  set_time_limit(120s)
+  var contents = copy container.open(harbour_archive)
+  contents[2 + Int(at) % (contents.size - 2)] ^= change
   unpacked = unpack(container.seal(contents)) catch :garbled { return }
-  expect unpacked.source.size == sample.size
+  expect unpacked.source.size == harbour.size
 }
 
 test "made-up contents never crash the decoder" (size: u16, code: List<u8>) {
+  set_time_limit(120s)
   var contents = List<u8>()
   leb128.put(edit contents, size)
   decoded_size = (unpack(container.seal(contents + code)).source.size) catch :garbled { Int(size) }
@@ -37,4 +41,10 @@ test "a size that the contents can't live up to is refused" {
   var contents = List<u8>()
   leb128.put(edit contents, each(u64(1) << 40, u64.max_value()))
   expect unpack(container.seal(contents + [1, 2, 3])) fails :garbled
+}
+
+// If this fails, the models have changed, and archives that people already have would be misread.
+// Raise the version in container.stet, and pack the example again.
+test "the format hasn't changed" {
+  expect pack(harbour).archive == harbour_archive and unpack(harbour_archive).source == harbour
 }

@@ -1,3 +1,5 @@
+import random
+
 const harbour: [u8] = embed "../examples/harbour.kick"
 
 fn encoded(source: [u8]) -> Coded { encode(parser.parse(source)) }
@@ -24,4 +26,73 @@ test "names that are shadowed, undeclared or declared late come back exactly" {
 test "the wrong size is refused" {
   bytes = encoded(harbour).bytes
   expect decode(bytes, harbour.size + each(-1, 1)) fails Garbled {}
+}
+
+// Few names, so that they're often shadowed, redeclared, out of scope or built in.
+const names = ["a", "b", "ball", "min", "A_b", "iffy", "_9"]
+const numbers = ["0", "00", "1.50", "98765432109876543210"]
+const strings = [`""`, `"a"`, `"\\"`, `"\"//"`, "\"SEL\t\r\u{0}é\""]
+
+const gap_pieces = [
+  " ", " ", "\t", "\n", "\r\n", "\r", " //\n", " // E \r\r\n", " /**/", " /*/\n\"**/",
+]
+
+fn any_of(edit rng: random.Rng, texts: [Str]) -> Text { texts[rng.below(texts.size)] }
+
+// Takes any production of each rule until the source has `size` bytes, and then ones that end it.
+fn any_source(seed: u64, size: Size) -> Text {
+  var rng = random.new(seed), walk = Walk.new(), source = ""
+  while walk.next() is some((_, step)) {
+    text = match step {
+      :rule(rule) => {
+        // Nothing begins with `END`, so that picks the empty production if there is one.
+        shortest = rule.production_for(:end_of_file) else rule.production_for(:number) else 0
+        walk.expand(
+          rule,
+          if source.size < size and rng.chance(0.7) {
+            rng.below(rule.production_count())
+          } else {
+            shortest
+          },
+        )
+        continue
+      }
+      :action(_) | :token(:end_of_file) => continue
+      :identifier(_) => any_of(edit rng, names)
+      :token(:number) => any_of(edit rng, numbers)
+      :token(:string) => any_of(edit rng, strings)
+      :token(token) => "{token.text}"
+    }
+
+    source.add(text)
+    for _ in 0..1 + rng.below(2) { source.add(any_of(edit rng, gap_pieces)) }
+  }
+
+  source
+}
+
+test "whatever the grammar allows comes back exactly" (seed: u64) {
+  set_time_limit(120s)
+  source = List.filled_by(12, i => any_source(seed +% u64(i), 300)).join("")
+  expect round_trip(source) == source.bytes
+}
+
+test "a source with one byte changed comes back exactly, unless it no longer parses" (
+  at: u16,
+  byte: u8,
+) {
+  set_time_limit(120s)
+  var source =
+    copy harbour[..harbour.find_bytes("// Picks the") else panic("it's between two functions")]
+  source[Int(at) % source.size] = byte
+  _ = parser.parse(source) catch _ { return }
+  expect round_trip(source) == source
+}
+
+test "a name costs less in scope than out of it" {
+  declarations = "let alpha = 1; let bravo = 2; let charlie = 3;"
+  uses = "say(bravo, charlie, alpha);"
+  inside = encoded("fn f() \{ \{ {declarations} {uses} } }").ledger.cost(:names).bits
+  outside = encoded("fn f() \{ \{ {declarations} } {uses} }").ledger.cost(:names).bits
+  expect inside + 24.0 < outside
 }

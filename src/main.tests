@@ -60,6 +60,7 @@ test "a command that can't run exits with 2" with scenarios {
 }
 
 test "whatever fails, the output is the old file or the new one" with scenarios {
+  set_time_limit(120s)
   with_tool(() => check_all_or_nothing("pack team.kick old"))
 }
 
