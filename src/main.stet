@@ -7,6 +7,11 @@ import ./container
 import ./generator
 import ./report
 
+// Nothing is written for a source or an archive that's refused.
+claim before io.save(_, _) { archive.pack returned _ }
+claim before io.save_or_print(_, _) { archive.unpack returned _ }
+claim never uses files except [io.read, io.is_same_file, io.save, io.save_or_print]
+
 // Packs programs in Kick, the robot-football language, and keeps every comment.
 type Command =
   | pack(source: cli.File, archive: cli.File, Contest)  // pack a source, and report on it
@@ -51,15 +56,16 @@ fn unpacked(file: cli.File, bytes: [u8]) -> Entry {
   archive.unpack(bytes) catch damage { fail Refusal { message: "{file.text()}: {damage.message}" } }
 }
 
-fn print_report(entry: Entry, contest: Contest) -> Exit {
-  claim if succeeds {
-    (result == :done)
-      == (contest.limit is none or contest.limit is some(limit) and entry.archive.size <= limit)
+// Returns the report, and the way to exit once it's printed.
+fn judge(entry: Entry, contest: Contest) -> (Text, Exit) {
+  claim if contest.limit is some(limit) and entry.archive.size > limit {
+    result.1 == :too_large
+  } else {
+    result.1 == :done
   }
 
   verdict = report.verdict(entry.archive, contest.limit)
-  io.write_stdout(report.text(entry, verdict))
-  if verdict is :too_large(_) { :too_large } else { :done }
+  (report.text(entry, verdict), if verdict is :too_large(_) { :too_large } else { :done })
 }
 
 fn run(command: Command) -> Exit {
@@ -67,7 +73,9 @@ fn run(command: Command) -> Exit {
     :pack(input, output, contest) => {
       entry = packed(input, read_input(input, output))
       io.save(output.path(), entry.archive)
-      print_report(entry, contest)
+      (text, exit) = judge(entry, contest)
+      io.print_error(text)  // The archive may be going to standard output.
+      exit
     }
     :unpack(input, output) => {
       entry = unpacked(input, read_input(input, output))
@@ -77,7 +85,9 @@ fn run(command: Command) -> Exit {
     :report(input, contest) => {
       bytes = read_input(input, none)
       entry = if container.has_mark(bytes) { unpacked(input, bytes) } else { packed(input, bytes) }
-      print_report(entry, contest)
+      (text, exit) = judge(entry, contest)
+      Console.print(text)
+      exit
     }
     :generate(options) => {
       io.write_stdout(generator.team(options.seed, options.size))

@@ -75,7 +75,9 @@ test "an entry fits up to the limit exactly, and one that's over is still writte
   with_tool(() => {
     over = run_command("pack team.kick entry --limit 0")
     size = (read_file_bytes("entry") else panic("it was just packed")).size
-    expect over.exit_code == 3 and over.stdout.ends_with("it's {size} bytes over the limit.\n")
+    expect over.exit_code == 3 and over.stderr.ends_with("it's {size} bytes over the limit.\n")
+
+    expect over.stdout == ""
 
     exact = run_command("report team.kick --limit {size}")
     expect exact.exit_code == 0 and exact.stdout.ends_with("fits, with 0 bytes to spare.\n")
@@ -84,5 +86,13 @@ test "an entry fits up to the limit exactly, and one that's over is still writte
     short = run_command("report entry --limit {size - 1}")
     expect short.exit_code == 3 and short.stdout.ends_with("it's 1 byte over the limit.\n")
     expect run_command("report entry --limit -1").exit_code == 2
+  })
+}
+
+test "whatever fails, an unpacked file is the old one or the new one" with scenarios {
+  set_time_limit(120s)
+  with_tool(() => {
+    write_file("entry", archive.pack(team).archive)
+    check_all_or_nothing("unpack entry old")
   })
 }

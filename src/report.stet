@@ -94,5 +94,5 @@ pub fn text(entry: Entry, outcome: Verdict) -> Text {
     :too_large(excess) => "The entry doesn't fit: it's {in_bytes(excess)} over the limit."
   }
 
-  "{columns}\n{baseline}\n{conclusion}\n"
+  "{columns}\n{baseline}\n{conclusion}"
 }
