@@ -91,10 +91,5 @@ pub proof fn any_changed_byte_is_refused(archive: [u8], changed: [u8], at: Size)
   claim is_refused(changed)
 
   end = archive.size - checksum_size
-  if at < end {
-    prove changed[..end] == archive[..end].with_item_at(at, changed[at])
-    crc.crc32_shows_change(0, archive[..end], at, changed[at])
-  } else {
-    prove changed[..end] == archive[..end]
-  }
+  if at < end { crc.crc32_shows_change(0, archive[..end], at, changed[at]) }
 }

@@ -46,7 +46,7 @@ data Bracket { token: Token, column: Size, indentation: Size, last_break: Int = 
 pub type Page {
   pub readonly text: List<u8> = [],
   // A hash of the latest comment.
-  pub readonly last_comment: Int = 0,
+  last_comment: Int = 0,
   max_size: Size,
   mixer: Mixer = Mixer.new("spacing", 2 * Piece.all.size),
   habits: Habits = Habits {},
