@@ -4,7 +4,6 @@
 //   bits 10 to 23   the probability that the next bit is true
 //   bits 4 to 9     how many bits have been seen, up to 63
 //   bits 0 to 3     the last four of them
-import arrays
 
 pub type Counter { bits: u32 }
 
@@ -25,8 +24,13 @@ pub inline fn Counter.claimed_by(self, tag: u32) -> Counter {
 inline fn Counter.probability(self) -> u32 { (@bits >> 10) & (one - 1) }
 pub inline fn Counter.count(self) -> u32 { (@bits >> 4) & max_count }
 
-const log_odds_table: [F32; 4096] =
-  arrays.filled_by(i => F32(((F64(i) + 0.5) / (4095.5 - F64(i))).ln()))
+const log_odds_table: [F32; 4096] = tabulate_log_odds()
+
+fn tabulate_log_odds() -> [F32; 4096] {
+  var values = [F32(0); 4096]
+  for i in 0..4096 { values[i] = F32(((F64(i) + 0.5) / (4095.5 - F64(i))).ln()) }
+  values
+}
 
 pub inline fn Counter.log_odds(self) -> F32 { log_odds_table[@probability() >> 2] }
 

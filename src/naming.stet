@@ -1,6 +1,5 @@
 // The model for names and literals. It offers the likeliest words of a pool one at a time. If it's
 // none of those, it codes the word's position in the pool, or spells it out if it's new there.
-import arrays
 import ./arithmetic { Garbled }
 import ./channel { Channel, Guess, Mixer, Question, hash }
 import ./lexicon { Lexicon, Pool, WordId }
@@ -14,7 +13,9 @@ pub data Clues { site: Int, contexts: [Int; clue_count], guesses: [Guess; 2], se
 
 // Turns guesses at a word into guesses at a yes or a no.
 inline fn Clues.guesses_that(self, test: fn(WordId) -> Bool) -> [Guess; 2] {
-  arrays.map(@guesses, guess => Guess { ..guess, answer: Int(test(guess.answer)) })
+  var guesses = @guesses
+  for edit guess in guesses { guess.answer = Int(test(guess.answer)) }
+  guesses
 }
 
 // How a word has been used. `count` starts again when the name is declared again.
@@ -92,7 +93,8 @@ fn Namer.code_is_known(
   clues: Clues,
   actual: Bool?,
 ) -> Bool {
-  contexts = arrays.map(clues.contexts, context => hash([Int(pool), context]))
+  var contexts = clues.contexts
+  for edit context in contexts { context = hash([Int(pool), context]) }
   guesses = clues.guesses_that(word => @lexicon.position(pool, word) is not none)
   question = Question { part: style_of(pool).part, kind: Int(pool), contexts, guesses }
   channel.code_flag(edit @is_known_mixer, question, actual)

@@ -1,6 +1,5 @@
 // The models for text that has to be spelled out: comments, and names and literals when they're
 // new.
-import arrays
 import ./alphabet { Code }
 import ./arithmetic { Garbled }
 import ./channel { Channel, Guess, Mixer, Question, hash }
@@ -103,18 +102,18 @@ fn Speller.code_symbol(
 ) -> u8 {
   var code: Code = 1
   loop {
-    keyed = if code == 1 {
-      contexts
-    } else {
-      arrays.map(contexts, context => hash([context, code]))
+    var keyed = contexts, guesses = [Guess {}; 2]
+    if code > 1 {
+      for edit context in keyed { context = hash([context, code]) }
     }
 
-    kind = if code == 1 { 0 } else { min(code - 0x1c, 3) }
-    guesses = arrays.map(symbol_guesses, guess => {
-      answer = alphabet.next_nibble(u8(guess.answer), code) else return Guess {}
-      Guess { ..guess, answer }
-    })
+    for i, guess in symbol_guesses {
+      answer = alphabet.next_nibble(u8(guess.answer), code) else continue
+      guesses[i] = Guess { ..guess, answer }
+    }
 
+    // There are weights for a first nibble, for each of the two groups, and for a whole byte.
+    kind = if code == 1 { 0 } else { min(code - 0x1c, 3) }
     question = Question { part: style.part, kind, contexts: keyed, guesses }
     nibble = if actual is some(symbol) { alphabet.next_nibble(symbol, code) } else { none }
     code = code * 16 + channel.code_nibble(edit @mixers[Int(style)], question, nibble)
