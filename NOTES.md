@@ -13,6 +13,21 @@
 3. A truncated or damaged archive is refused, and never unpacked into something else.
 4. I'm told that my entry fits only if the archive really is within the limit, and the report accounts
    for every one of its bytes.
-5. A command that fails leaves my files as they were, and no command overwrites its own input.
+5. A refused source or archive leaves my files as they were, an output is saved whole or not at all, and
+   no command overwrites its own input.
 6. A generated team packs clearly smaller than coding by byte frequencies would make it, and a few
    megabytes take seconds.
+
+## Other rules
+- An output file that already exists is replaced without asking.
+- Comments and strings may hold any bytes, valid UTF-8 or not. Names are ASCII letters, digits and `_`.
+  A byte-order mark is allowed at the start of a file, and is kept.
+- A string ends on its own line, and `\` escapes the next byte. `/* */` comments don't nest.
+- Only syntax is checked. Undeclared names, wrong argument counts and assignments to constants all pack.
+- Only the first syntax error is reported. Its column counts characters, with a tab as one, and a line
+  ends at LF.
+- The size by byte frequencies is that of an ideal code, with nothing added for its table.
+- An archive of another format version is refused. The grammar, the models and the primer are all part
+  of the format.
+- There's no limit on a source's size or nesting. Unpacking stops at the size that the archive declares,
+  which for repetitive source can be thousands of times the archive's own.
