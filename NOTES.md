@@ -17,6 +17,7 @@
    no command overwrites its own input.
 6. A generated team packs clearly smaller than coding by byte frequencies would make it, and a few
    megabytes take seconds.
+7. An archive that I packed with an earlier build still opens, as long as the format's version is the same.
 
 ## Other rules
 - An output file that already exists is replaced without asking.

@@ -1,5 +1,8 @@
+import crc
+
 const harbour: [u8] = embed "../examples/harbour.kick"
 const harbour_archive: [u8] = embed "../examples/harbour.kpk"
+const team_archive: [u8] = embed "../test/archives/team_20k.kpk"
 const sample = "// Keep it simple.\nfn f(a) \{\n  say(\"go\", a + 1.5);\n}\n"
 
 test "a source comes back, and one that won't parse is turned away" {
@@ -44,7 +47,12 @@ test "a size that the contents can't live up to is refused" {
 }
 
 // If this fails, the models have changed, and archives that people already have would be misread.
-// Raise the version in container.stet, and pack the example again.
+// Raise the version in container.stet, and pack the examples again. test/format.sh has more.
 test "the format hasn't changed" {
   expect pack(harbour).archive == harbour_archive and unpack(harbour_archive).source == harbour
+}
+
+test "an archive of a larger team, from an earlier build, still opens" {
+  source = unpack(team_archive).source
+  expect source.size == 20_132 and crc.crc32(0, source) == 0xd788_a28d
 }

@@ -28,6 +28,12 @@ test "the wrong size is refused" {
   expect decode(bytes, harbour.size + each(-1, 1)) fails Garbled {}
 }
 
+// These are part of the format, so each step is tried from both sides.
+test "the number of counters doubles with the source's size, from 16 KB to 128 KB" {
+  sizes: List<Size> = [0, 16_383, 16_384, 32_767, 32_768, 65_535, 65_536, 131_071, 131_072, 1 << 40]
+  expect sizes.map(counter_count) == [20, 20, 21, 21, 22, 22, 23, 23, 24, 24].map(bits => 1 << bits)
+}
+
 // Few names, so that they're often shadowed, redeclared, out of scope or built in.
 const names = ["a", "b", "ball", "min", "A_b", "iffy", "_9"]
 const numbers = ["0", "00", "1.50", "98765432109876543210"]
