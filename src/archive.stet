@@ -28,6 +28,7 @@ fn unpacks_to(archive: [u8], source: [u8]) -> Bool {
 
 pub fn unpack(archive: [u8]) -> Entry fails Damage {
   claim if container.is_refused(archive) { fails }
+  claim if succeeds { result.archive == archive }
 
   contents = container.open(archive)
   var start = 0

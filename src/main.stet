@@ -7,10 +7,48 @@ import ./container
 import ./generator
 import ./report
 
-// Nothing is written for a source or an archive that's refused.
-claim before io.save(_, _) { archive.pack returned _ }
+// All that `pack` saves is the archive of its input, in the file that was named for that.
+claim before io.save(path, bytes) {
+  any cli.read<Command>(_, _, _, _, _) returned :pack(input, output, _) {
+    path == output.path() and spares(input, output) and is_archive_of(input, bytes)
+  }
+}
+
+// All that `unpack` writes is the source that its input holds, where it was asked to.
+claim before write_source(destination, bytes) {
+  any cli.read<Command>(_, _, _, _, _) returned :unpack(input, output) {
+    destination == output and spares(input, output) and is_source_in(input, bytes)
+  }
+}
+
+// Nothing is written in any other way, or for a source or an archive that's refused.
 claim before io.save_or_print(_, _) { archive.unpack returned _ }
+claim never uses io.save_or_print except [write_source]
 claim never uses files except [io.read, io.is_same_file, io.save, io.save_or_print]
+
+spec fn spares(input: cli.File, output: cli.File?) -> Bool {
+  if output is some(file) {
+    io.is_same_file(input.path(), file.path()) returned false
+  } else {
+    true
+  }
+}
+
+spec fn was_read(input: cli.File, bytes: [u8]) -> Bool {
+  any io.read(path, _) returned contents { path == input.path() and contents == bytes }
+}
+
+spec fn is_archive_of(input: cli.File, bytes: [u8]) -> Bool {
+  any archive.pack(source) returned entry { was_read(input, source) and bytes == entry.archive }
+}
+
+spec fn is_source_in(input: cli.File, bytes: [u8]) -> Bool {
+  any archive.unpack(given) returned entry { was_read(input, given) and bytes == entry.source }
+}
+
+spec fn code_for(archive: [u8], contest: Contest) -> u8 {
+  if contest.limit is some(limit) and archive.size > limit { 3 } else { 0 }
+}
 
 // Packs programs in Kick, the robot-football language, and keeps every comment.
 type Command =
@@ -56,6 +94,13 @@ fn unpacked(file: cli.File, bytes: [u8]) -> Entry {
   archive.unpack(bytes) catch damage { fail Refusal { message: "{file.text()}: {damage.message}" } }
 }
 
+fn write_source(output: cli.File?, source: [u8]) {
+  claim before io.save_or_print(path, _) { path == output?.path() }
+  claim if succeeds and output is none { io.printed() == source }
+
+  io.save_or_print(output?.path(), add => add(source))
+}
+
 // Returns the report, and the way to exit once it's printed.
 fn judge(entry: Entry, contest: Contest) -> (Text, Exit) {
   claim if contest.limit is some(limit) and entry.archive.size > limit {
@@ -64,11 +109,21 @@ fn judge(entry: Entry, contest: Contest) -> (Text, Exit) {
     result.1 == :done
   }
 
+  claim result.0.ends_with(" to spare.") == (contest.limit is not none and result.1 == :done)
+
   verdict = report.verdict(entry.archive, contest.limit)
   (report.text(entry, verdict), if verdict is :too_large(_) { :too_large } else { :done })
 }
 
 fn run(command: Command) -> Exit {
+  // The only report that's printed is the one that goes with the exit code.
+  claim before io.print_error(text) { last judge returned (judged, _) and text == judged }
+  claim before Console.print(text) { last judge returned (judged, _) and text == judged }
+  claim judge.calls.size <= 1
+  claim if succeeds {
+    every judge(_, _) returned judged { result == judged.1 }
+  }
+
   match command {
     :pack(input, output, contest) => {
       entry = packed(input, read_input(input, output))
@@ -79,7 +134,7 @@ fn run(command: Command) -> Exit {
     }
     :unpack(input, output) => {
       entry = unpacked(input, read_input(input, output))
-      io.save_or_print(output?.path(), add => add(entry.source))
+      write_source(output, entry.source)
       :done
     }
     :report(input, contest) => {
@@ -97,6 +152,27 @@ fn run(command: Command) -> Exit {
 }
 
 fn main() -> u8 {
+  // A command exits with 0 or 3 only once it has done its job. The archive's size decides which.
+  claim result is 1 | 2
+    or cli.read<Command> failed _
+    or any cli.read<Command>(_, _, _, _, _) returned command {
+      match command {
+        :pack(_, _, contest) => any io.save(_, saved) returned _ {
+          result == code_for(saved, contest)
+        }
+        :unpack(_, _) => result == 0 and write_source returned _
+        :report(input, contest) => any judge(entry, _) returned _ {
+          result == code_for(entry.archive, contest)
+            and (was_read(input, entry.archive) or is_archive_of(input, entry.archive))
+        }
+        :generate(_) => result == 0
+      }
+    }
+
+  // It exits with 1 just if its input is refused.
+  claim cli.read<Command> failed _
+    or (result == 1) == (archive.pack failed _ or archive.unpack failed _)
+
   command = cli.read<Command>("kickpack") catch e { return cli.report(e) }
   exit = run(command) catch failure {
     return match failure {
