@@ -7,10 +7,34 @@ pub const end_mark: u8 = 'E'
 pub const shift_mark: u8 = 'S'  // The next letter is a capital.
 const lock_mark: u8 = 'L'       // Letters are capitals until the next such mark.
 
+// What a reader has made of some symbols. This is what they mean, for the claims below.
+pub spec data Reading { text: List<u8> = [], is_locked: Bool = false, is_shifted: Bool = false }
+
+pub spec fn reading(symbols: [u8]) -> Reading {
+  symbol = symbols.last() else return Reading {}
+  before = reading(symbols[..symbols.size - 1])
+  is_capital = before.is_locked or before.is_shifted
+  letter = if is_capital { symbol.upper_ascii() } else { symbol }
+  Reading {
+    text: if symbol is 'E' | 'L' | 'S' { before.text } else { before.text + [letter] },
+    is_locked: before.is_locked != (symbol == 'L'),
+    is_shifted: symbol == 'S',
+  }
+}
+
+pub proof fn folding_loses_nothing(text: [u8]) { claim unfold_case(fold(text)) == text }
+
 // Returns the text's symbols, of which the last is the end mark.
 pub fn fold(text: [u8]) -> List<u8> {
+  claim reading(result).text == text
+  claim 0 < result.size <= 2 * text.size + 1
+  claim every at, symbol in result { (symbol == end_mark) == (at == result.size - 1) }
+
   var symbols = List<u8>(), is_locked = false
   for at, byte in text {
+    invariant reading(symbols) == Reading { text: text[..at], is_locked }
+    invariant symbols.size <= 2 * at and not symbols.has(end_mark)
+
     if byte.is_letter() and (byte is 'A'..='Z') != is_locked {
       if is_locked or text[at + 1..] is ['A'..='Z', ..] {
         symbols.push(lock_mark)
@@ -28,8 +52,12 @@ pub fn fold(text: [u8]) -> List<u8> {
 }
 
 pub fn unfold_case(symbols: [u8]) -> List<u8> {
+  claim result == reading(symbols).text
+
   var text = List<u8>(), is_locked = false, is_shifted = false
-  for symbol in symbols {
+  for at, symbol in symbols {
+    invariant reading(symbols[..at]) == Reading { text, is_locked, is_shifted }
+
     if symbol == lock_mark {
       is_locked = not is_locked
     } else if symbol != shift_mark and symbol != end_mark {
@@ -78,4 +106,29 @@ pub fn symbol_for(code: Code) -> u8? {
   }
 
   u8(code % 256)
+}
+
+// Following a symbol's nibbles from the start leads to that symbol, and to no other on the way.
+pub proof fn nibbles_lead_to(symbol: u8, start: Code) {
+  claim next_nibble(symbol, 1) is not none
+  claim if next_nibble(symbol, start) is some(nibble) {
+    0 <= nibble < 16
+      and start < 0x200
+      and if symbol_for(start * 16 + nibble) is some(found) {
+        found == symbol
+      } else {
+        next_nibble(symbol, start * 16 + nibble) is not none
+      }
+  }
+
+  prove is_code_of(codes[symbol], symbol)
+}
+
+spec fn is_code_of(code: Code, symbol: u8) -> Bool {
+  symbol_for(code) == symbol and match code {
+    0x10..=0x1f => true
+    0x100..=0x1ff => symbol_for(code / 16) is none
+    0x1000..=0x1fff => symbol_for(code / 16) is none and symbol_for(code / 256) is none
+    else => false
+  }
 }
