@@ -81,6 +81,13 @@ const by_first_byte: List<List<Token>> = List.filled_by(256, byte => {
 
 // Returns the longest keyword or symbol that `text` begins with.
 pub fn longest_at_start(text: [u8]) -> Token? {
+  claim if result is some(token) { token.has_fixed_spelling() and text.starts_with(token.text) }
+  claim every other: Token {
+    if other.has_fixed_spelling() and text.starts_with(other.text) {
+      result is some(token) and other.text.size <= token.text.size
+    }
+  }
+
   for token in by_first_byte[try text.first()] {
     if text.starts_with(token.text) { return token }
   }
