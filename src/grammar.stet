@@ -194,22 +194,66 @@ const lookahead: List<List<Int?>> =
   Rule.all.map(rule => { Token.all.map(next => find_production(rule, next)) })
 
 // Returns which of the rule's productions applies when `next` is the next token.
-pub fn Rule.production_for(self, next: Token) -> Int? { lookahead[Int(self)][Int(next)] }
+pub fn Rule.production_for(self, next: Token) -> Int? {
+  claim if result is some(choice) { 0 <= choice < @production_count() }
+
+  lookahead[Int(self)][Int(next)]
+}
+
+// The steps of one of the rule's productions.
+pub spec fn Rule.body(self, choice: Int) -> [Step] {
+  production = grammar.productions[Int(self)].get(choice) else return []
+  steps_of(production)
+}
+
+spec fn Production.is_in_grammar(self) -> Bool { @start <= @end <= grammar.steps.size }
+
+spec fn steps_of(production: Production) -> [Step] {
+  if production.is_in_grammar() { grammar.steps[production.start..production.end] } else { [] }
+}
 
 // A visit to the nodes of a syntax tree, parents first and from left to right. It holds the
 // unfinished productions in a list, so there's no limit on how deeply a program nests.
 pub type Walk { pending: List<Production> }
+  claim every production in @pending {
+    production.is_in_grammar() and production.start < production.end
+  }
 
-pub fn Walk.new() -> Walk { Walk { pending: [Production { start: 0, end: 1 }] } }
+// The steps that are still to come, in order.
+pub spec fn Walk.remaining(self) -> [Step] { unfinished(@pending) }
+
+spec fn unfinished(pending: [Production]) -> [Step] {
+  innermost = pending.last() else return []
+  steps_of(innermost) + unfinished(pending[..pending.size - 1])
+}
+
+pub fn Walk.new() -> Walk {
+  claim result.remaining() == [Step.rule(:program)]
+
+  Walk { pending: [Production { start: 0, end: 1 }] }
+}
 
 // Returns the next node. If that's a rule, call `expand` before asking for another.
 pub fn Walk.next(edit self) -> (Place, Step)? {
+  claim if result is some((_, step)) {
+    old @remaining() == [step] + @remaining()
+  } else {
+    (old @remaining()).is_empty()
+  }
+
   Production { start, end } = try @pending.pop()
   if start + 1 < end { @pending.push(Production { start: start + 1, end }) }
   (start, grammar.steps[start])
 }
 
 pub fn Walk.expand(edit self, rule: Rule, choice: Size) {
+  claim @remaining() == rule.body(choice) + old @remaining()
+
   production = grammar.productions[Int(rule)][choice]
   if production.start < production.end { @pending.push(production) }
+}
+
+// No program is complete until its file ends.
+pub proof fn program_ends_with_file() {
+  claim Rule.program.production_count() == 1 and Rule.program.body(0).last() == :token(:end_of_file)
 }
