@@ -42,3 +42,68 @@ test "a wrong token anywhere in a real team is reported where it is" {
       or message == "{line + 1}:3: expected a string, but found `;`"
   }
 }
+
+// A model of the grammar with no lookahead. It returns every way to go on after reading `token`.
+fn walks_after(take walk: Walk, token: Token) -> List<Walk> {
+  while walk.next() is some((_, step)) {
+    match step {
+      :token(expected) => return if token == expected { [walk] } else { [] }
+      :identifier(_) => return if token == :identifier { [walk] } else { [] }
+      :action(_) => {}
+      :rule(rule) => {
+        var walks = List<Walk>()
+        for choice in 0..rule.production_count() {
+          var branch = copy walk
+          branch.expand(rule, choice)
+          walks.append(walks_after(branch, token))
+        }
+
+        return walks
+      }
+    }
+  }
+
+  []
+}
+
+const every_production = """
+  team "a"; const a = 1; let a = ["a", true, false, -a, not a,].a; on a() \{}
+  player a \{ fn a(a, a,) \{ return; } }
+  fn a(a) \{
+    let a = a + a - a * a < a > a and a == a / a or a != a <= a >= a .. a % a;
+    const a = (a).a(a)[a]; a = []; a += 1; a -= 1; a *= 1; a /= 1; a();
+    for a in a \{ while a \{ continue; break; } \{ fn a() \{} } }
+    if a \{} else if a \{} else \{ return a; } if a \{}
+  }
+  """
+
+table sample_text(token: Token) -> Str {
+  :end_of_file => ""
+  :identifier  => "a"
+  :number      => "1"
+  :string      => `"a"`
+  else         => token.text
+}
+
+test "the error is at the first token that no program could have there" {
+  // The source so far has a token on each line.
+  var walks: List<Walk> = [Walk.new()], source = ""
+  for index, leaf in parse(every_production).leaves {
+    for token in Token.all {
+      can_follow = walks.any(walk => not walks_after(walk, token).is_empty())
+      message =
+        error_in(source + sample_text(token) + if token == :end_of_file { "" } else { "\n" })
+      if can_follow {
+        expect message == "no error" or message.starts_with("{index + 2}:1: ")
+      } else {
+        expect message.starts_with("{index + 1}:1: ")
+        expect message.ends_with("but found {token.description()}")
+      }
+    }
+
+    walks = walks.flat_map(walk => walks_after(walk, leaf.token))
+    source.add("{sample_text(leaf.token)}\n")
+  }
+
+  expect walks.size == 1
+}
