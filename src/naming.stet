@@ -107,6 +107,11 @@ fn Namer.code_member(
   clues: Clues,
   actual: WordId?,
 ) -> WordId {
+  claim identical(@lexicon, old @lexicon)
+
+  // Even from forged input, the word is one that's in the pool, and so in scope.
+  claim if succeeds { @lexicon.has(pool, result) }
+
   @gather_candidates(pool, clues)
   pool_size = @lexicon.members(pool).size
   for rank in 0..@candidates.size {
@@ -142,7 +147,18 @@ fn follower_slot(pool: Pool, clues: Clues, index: Size) -> Size {
   (hash([Int(pool), index, clues.contexts[index]]) >> 32) & ((1 << follower_bits) - 1)
 }
 
+// Whether each is in the pool, and none comes twice.
+spec fn are_from(candidates: [Candidate], lexicon: Lexicon, pool: Pool) -> Bool {
+  every rank, candidate in candidates {
+    lexicon.has(pool, candidate.word)
+      and every earlier in 0..rank { candidates[earlier].word != candidate.word }
+  }
+}
+
 fn Namer.gather_candidates(edit self, pool: Pool, clues: Clues) {
+  claim identical(@lexicon, old @lexicon)
+  claim are_from(@candidates, @lexicon, pool)
+
   @candidates.clear()
   for guess in clues.guesses {
     if guess.strength > 0 and @lexicon.position(pool, guess.answer) is not none {
@@ -225,6 +241,8 @@ fn Namer.code_position(
 }
 
 fn Namer.remember(edit self, pool: Pool, clues: Clues, word: WordId) {
+  proved require not pool.is_scoped or @lexicon.has(pool, word)
+
   @lexicon.touch(pool, word)
   for index in 0..follower_contexts { @followers[follower_slot(pool, clues, index)] = u32(word) }
   @usages.grow_to(word + 1, Usage {})
