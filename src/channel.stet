@@ -77,6 +77,8 @@ data Lines { count: Size, starts: [Int; lanes], tags: [u32; lanes] }
 
 pub type Channel { pub coder: Coder, pub ledger: Ledger, counters: List<Counter> }
 
+pub spec fn Channel.is_writing(self) -> Bool { @coder.is_writing() }
+
 pub fn Channel.new(take coder: Coder, counter_count: Size) -> Channel {
   require counter_count.is_power_of_two(), line_size <= counter_count <= 1 << 24
 
@@ -92,6 +94,8 @@ pub fn Channel.code_choice(
   actual: Int?,
 ) -> Size {
   require 1 <= count <= line_size
+  claim @is_writing() == old @is_writing()
+  claim if @is_writing() and actual is some(it) and 0 <= it < count { succeeds and result == it }
 
   lines = @find_lines(mixer, question.contexts)
   for choice in 0..count - 1 {
@@ -107,15 +111,26 @@ pub fn Channel.code_choice(
 
 // Codes a yes or a no. A guess of 1 expects a yes.
 pub fn Channel.code_flag(edit self, edit mixer: Mixer, question: Question, actual: Bool?) -> Bool {
+  claim @is_writing() == old @is_writing()
+  claim if @is_writing() { succeeds and actual == result }
+
   guessed = question.guess_states_by(answer => answer == 1)
   @code_bit(edit mixer, question, @find_lines(mixer, question.contexts), 0, guessed, actual)
 }
 
 // Codes a number below 16, highest bit first.
 pub fn Channel.code_nibble(edit self, edit mixer: Mixer, question: Question, actual: Int?) -> Size {
+  claim @is_writing() == old @is_writing()
+  claim if @is_writing() and actual is some(it) and 0 <= it < 16 { succeeds and result == it }
+
   lines = @find_lines(mixer, question.contexts)
   var node = 1
   for shift in reverse 0..4 {
+    invariant @is_writing() == old @is_writing()
+    invariant if @is_writing() and actual is some(it) and 0 <= it < 16 {
+      node == (16 + it) >> shift
+    }
+
     guessed = question.guess_states_by(answer => {
       if (16 + answer) >> (shift + 1) == node { (answer >> shift) & 1 == 1 } else { none }
     })
@@ -190,6 +205,9 @@ simd fn Channel.code_bit(
   guessed: [Int; guess_count],
   actual: Bool?,
 ) -> Bool {
+  claim @is_writing() == old @is_writing()
+  claim if @is_writing() { succeeds and actual == result }
+
   simd.enable_gathers()
 
   var seen = [Counter.unused(); lanes]

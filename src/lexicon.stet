@@ -129,6 +129,10 @@ pub spec fn Lexicon.has(self, pool: Pool, word: Int) -> Bool {
   0 <= word < @words.size and @words[word].positions[Int(pool)] is not none
 }
 
+pub spec fn Lexicon.lists(self, pool: Pool, text: [u8]) -> Bool {
+  @ids.get(text) is some(word) and @has(pool, word)
+}
+
 pub fn Lexicon.new() -> Lexicon {
   var lexicon = Lexicon {}
   for (pool, names) in [

@@ -58,6 +58,14 @@ pub fn Namer.code(
   max_size: Size,
   actual: [u8]?,
 ) -> WordId {
+  claim channel.is_writing() == old channel.is_writing()
+  claim if channel.is_writing()
+      and actual is some(text)
+      and text.size <= max_size
+      and (not pool.is_scoped or @lexicon.lists(pool, text)) {
+    succeeds and @lexicon.text(result) == text
+  }
+
   member = if actual is some(text) { @find_member(pool, text) } else { none }
   is_known = match pool {
     :number => false  // Digits are predicted better than whole numbers are.
@@ -93,6 +101,10 @@ fn Namer.code_is_known(
   clues: Clues,
   actual: Bool?,
 ) -> Bool {
+  claim channel.is_writing() == old channel.is_writing()
+  claim if channel.is_writing() { succeeds and actual == result }
+  claim identical(@lexicon, old @lexicon)
+
   var contexts = clues.contexts
   for edit context in contexts { context = hash([Int(pool), context]) }
   guesses = clues.guesses_that(word => @lexicon.position(pool, word) is not none)
@@ -107,7 +119,11 @@ fn Namer.code_member(
   clues: Clues,
   actual: WordId?,
 ) -> WordId {
+  claim channel.is_writing() == old channel.is_writing()
   claim identical(@lexicon, old @lexicon)
+  claim if channel.is_writing() and actual is some(word) and @lexicon.has(pool, word) {
+    succeeds and result == word
+  }
 
   // Even from forged input, the word is one that's in the pool, and so in scope.
   claim if succeeds { @lexicon.has(pool, result) }
@@ -115,8 +131,20 @@ fn Namer.code_member(
   @gather_candidates(pool, clues)
   pool_size = @lexicon.members(pool).size
   for rank in 0..@candidates.size {
+    invariant channel.is_writing() == old channel.is_writing()
+    invariant if channel.is_writing() and actual is some(word) {
+      every earlier in 0..rank { @candidates[earlier].word != word }
+    }
+
     candidate = @candidates[rank]
-    if rank == pool_size - 1 { return candidate.word }
+    if rank == pool_size - 1 {
+      proof if actual is some(word) {
+        @lexicon.a_full_offer_has_all(pool, @candidates[..=rank].map(it => it.word), word)
+      }
+
+      return candidate.word
+    }
+
     contexts = @candidate_contexts(pool, clues, candidate, rank)
     guesses = if rank < 2 {
       clues.guesses_that(word => word == candidate.word)
@@ -217,11 +245,22 @@ fn Namer.code_position(
   clues: Clues,
   actual: Size?,
 ) -> Size {
+  claim channel.is_writing() == old channel.is_writing()
+  claim identical(@lexicon, old @lexicon)
+  claim if channel.is_writing() and actual is some(it) and it < @lexicon.members(pool).size {
+    succeeds and result == it
+  }
+
   size = @lexicon.members(pool).size
   if size == 0 { fail Garbled {} }
 
   var position = 0
   for shift in reverse 0..u64(size - 1).bit_width() {
+    invariant channel.is_writing() == old channel.is_writing()
+    invariant if channel.is_writing() and actual is some(it) and it < size {
+      position <= it < position + (1 << shift)
+    }
+
     upper_half = position + (1 << shift)
     if upper_half >= size { continue }
     node = hash([Int(pool), upper_half])

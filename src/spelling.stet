@@ -40,11 +40,21 @@ pub fn Speller.code(
   max_size: Size,
   actual: [u8]?,
 ) -> List<u8> {
+  claim channel.is_writing() == old channel.is_writing()
+  claim if channel.is_writing() and actual is some(text) and text.size <= max_size {
+    succeeds and result == text
+  }
+
   symbols = actual.map(text => alphabet.fold(text))
   var coded = List<u8>(), so_far = Int(style)
   @recent = Int(style)
   if style != :comment { @words = [0, Int(style), 0] }  // Only prose carries on from the last text.
   loop {
+    invariant channel.is_writing() == old channel.is_writing()
+    invariant if channel.is_writing() and symbols is some(all) {
+      coded.size < all.size and coded == all[..coded.size]
+    }
+
     done = coded.size
     if done > 2 * max_size { fail Garbled {} }
     contexts = @contexts(style, setting, so_far, done)
@@ -100,8 +110,18 @@ fn Speller.code_symbol(
   symbol_guesses: [Guess; 2],
   actual: u8?,
 ) -> u8 {
+  claim channel.is_writing() == old channel.is_writing()
+  claim if channel.is_writing() and actual is some(symbol) { succeeds and result == symbol }
+
   var code: Code = 1
+  proof if actual is some(symbol) { alphabet.nibbles_lead_to(symbol, 1) }
   loop {
+    invariant channel.is_writing() == old channel.is_writing()
+    invariant if channel.is_writing() and actual is some(symbol) {
+      alphabet.next_nibble(symbol, code) is not none
+    }
+
+    proof if actual is some(symbol) { alphabet.nibbles_lead_to(symbol, code) }
     var keyed = contexts, guesses = [Guess {}; 2]
     if code > 1 {
       for edit context in keyed { context = hash([context, code]) }
