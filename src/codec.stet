@@ -3,9 +3,10 @@ import ./arithmetic { Coder, Garbled }
 import ./channel { Channel, Mixer, Question }
 import ./grammar { Action, Place, Role, Rule, Walk }
 import ./ledger { Ledger, Part }
+import ./lexer
 import ./lexicon { Pool, WordId }
 import ./naming { Namer }
-import ./parser { Tree }
+import ./parser { Progress, Tree }
 import ./repeats { Repeats }
 import ./spacing { Page }
 import ./spelling { Speller }
@@ -15,15 +16,29 @@ import ./trail { Trail }
 pub data Coded { source: List<u8>, bytes: List<u8>, ledger: Ledger }
 
 pub fn encode(tree: Tree) -> Coded {
+  proved require tree.is_complete()
+
+  // The encoder rebuilds the source from the decisions that it writes, just as a decoder will.
+  claim result.source == tree.source
+
   run(Coder.encoder(), tree.source.size, tree) catch Garbled(_) { panic("only a decoder fails") }
 }
 
 // Fails unless `bytes` are the whole of a source of this size.
 pub fn decode(bytes: [u8], source_size: Size) -> Coded fails Garbled {
+  claim if succeeds { result.source.size == source_size }
+
   run(Coder.decoder(bytes), source_size, none)
 }
 
 fn run(take coder: Coder, source_size: Size, actual: read Tree?) -> Coded {
+  proved require if actual is some(tree) {
+    coder.is_writing() and tree.is_complete() and tree.source.size == source_size
+  }
+
+  claim if actual is some(tree) { succeeds and result.source == tree.source }
+  claim if succeeds { result.source.size == source_size }
+
   var codec = primed(counter_count(source_size))
   (codec.channel.coder, codec.channel.ledger) = (coder, Ledger.new())
   codec.page.start_again(source_size)
@@ -68,6 +83,16 @@ type Codec {
 // A token's text, and the gap before it.
 data Leaf { gap: [u8], text: [u8] }
 
+spec fn Codec.is_like(self, before: Codec) -> Bool {
+  @channel.is_writing() == before.channel.is_writing() and @page.max_size == before.page.max_size
+}
+
+spec fn Codec.can_write(self, leaf: Leaf) -> Bool {
+  @channel.is_writing()
+    and lexer.is_gap(leaf.gap)
+    and leaf.gap.size + leaf.text.size <= @page.room()
+}
+
 fn leaf_at(tree: Tree, index: Size) -> Leaf {
   lexeme = tree.leaves[index]
   gap_start = if index == 0 { 0 } else { tree.leaves[index - 1].end }
@@ -75,8 +100,34 @@ fn leaf_at(tree: Tree, index: Size) -> Leaf {
 }
 
 fn Codec.code_tree(edit self, actual: read Tree?) {
+  proved require if actual is some(tree) {
+    @channel.is_writing()
+      and tree.is_complete()
+      and @page.text.is_empty()
+      and @page.max_size == tree.source.size
+  }
+
+  claim @is_like(old self)
+  claim if actual is some(tree) { succeeds and @page.text == tree.source }
+
   var walk = Walk.new(), nodes = 0, leaves = 0
+  spec var steps = 0
   while walk.next() is some((place, step)) {
+    invariant @is_like(old self) and steps >= 0
+    invariant if actual is some(tree) {
+      parser.progress(tree.choices, tree.leaves, steps)
+          == Progress { remaining: walk.remaining(), nodes, leaves }
+        and @page.text == tree.source[..parser.gap_start(tree.leaves, leaves)]
+    }
+
+    proof if actual is some(tree) {
+      tree.walk_goes_on(steps)
+      if leaves < tree.leaves.size {
+        lexer.skipped_text_is_a_gap(tree.source, parser.gap_start(tree.leaves, leaves))
+      }
+    }
+
+    spec steps += 1
     match step {
       :rule(rule) => {
         walk.expand(rule, @code_node(place, rule, actual.map(tree => Int(tree.choices[nodes]))))
@@ -93,9 +144,17 @@ fn Codec.code_tree(edit self, actual: read Tree?) {
       :action(action) => @act(action)
     }
   }
+
+  proof if actual is some(tree) { tree.walk_goes_on(steps) }
 }
 
 fn Codec.code_node(edit self, place: Place, rule: Rule, actual: Int?) -> Size {
+  claim @is_like(old self)
+  claim @page.text == old @page.text
+  claim if @channel.is_writing() and actual is some(it) and 0 <= it < rule.production_count() {
+    succeeds and result == it
+  }
+
   count = rule.production_count()
   choice = if count == 1 { 0 } else { @code_choice(place, :syntax, Int(rule), count, actual) }
   @trail.add_node(place, rule, choice)
@@ -120,10 +179,21 @@ fn Codec.code_choice(
 }
 
 fn Codec.code_gap(edit self, place: Place, next: Token, actual: Leaf?) {
+  proved require if actual is some(leaf) { @can_write(leaf) }
+
   @page.code_gap(edit @channel, edit @speller, next, @trail.gap_setting(place), actual?.gap)
 }
 
 fn Codec.code_token(edit self, place: Place, token: Token, actual: Leaf?) {
+  proved require if actual is some(leaf) {
+    @can_write(leaf) and token != :identifier and lexer.is_spelling(token, leaf.text)
+  }
+
+  claim @is_like(old self)
+  claim if actual is some(leaf) {
+    succeeds and @page.text == old @page.text + leaf.gap + leaf.text
+  }
+
   @code_gap(place, token, actual)
   match token {
     :end_of_file => {}
@@ -149,6 +219,12 @@ table pools_for(role: Role) -> (Pool?, Pool?) {
 }
 
 fn Codec.code_name(edit self, place: Place, role: Role, actual: Leaf?) {
+  proved require if actual is some(leaf) { @can_write(leaf) }
+  claim @is_like(old self)
+  claim if actual is some(leaf) {
+    succeeds and @page.text == old @page.text + leaf.gap + leaf.text
+  }
+
   @code_gap(place, :identifier, actual)
   (source_pool, scope_pool) = pools_for(role)
   pool = source_pool else @code_binding(place, actual)
@@ -164,11 +240,21 @@ fn Codec.code_binding(edit self, place: Place, actual: Leaf?) -> Pool {
 }
 
 fn Codec.pool_of_use(self, name: [u8]) -> Pool {
+  claim result == :undeclared or (result.is_scoped and @namer.lexicon.lists(result, name))
+
   word = @namer.lexicon.find(name) else return :undeclared
   @namer.lexicon.binding(word) else :undeclared
 }
 
 fn Codec.code_word(edit self, place: Place, token: Token, pool: Pool, actual: Leaf?) -> WordId {
+  claim @is_like(old self)
+  claim if @channel.is_writing()
+      and actual is some(leaf)
+      and leaf.text.size <= old @page.room()
+      and (not pool.is_scoped or (old @namer.lexicon).lists(pool, leaf.text)) {
+    succeeds and @page.text == old @page.text + leaf.text
+  }
+
   guesses = @repeats.ask(u32(2 * place + 1), @trail.repeat_keys())
   clues = @trail.clues(place, guesses)
   word = @namer.code(edit @channel, edit @speller, pool, clues, @page.room(), actual?.text)

@@ -241,6 +241,9 @@ pub fn Walk.next(edit self) -> (Place, Step)? {
     (old @remaining()).is_empty()
   }
 
+  // Every name has a role.
+  claim result is not some((_, :token(:identifier)))
+
   Production { start, end } = try @pending.pop()
   if start + 1 < end { @pending.push(Production { start: start + 1, end }) }
   (start, grammar.steps[start])

@@ -1,4 +1,6 @@
 // Cuts source into tokens, and the gaps of spacing and comments between them.
+part proofs/lexer
+
 import ./syntax_error { Problem, SyntaxError, byte_order_mark }
 import ./tokens { Token }
 
@@ -28,6 +30,16 @@ spec fn past_spacing(source: [u8], at: Int) -> Int {
 
   size = comment_size(source[at..]) else return at
   past_spacing(source, at + size)
+}
+
+// Whether the text, taken by itself, has only blanks, byte-order marks and whole comments.
+pub spec fn is_gap(text: [u8]) -> Bool {
+  decreases text.size
+
+  first = text.first() else return true
+  if first is ' ' | '\t' | '\r' | '\n' { return is_gap(text[1..]) }
+  if text.starts_with(byte_order_mark) { return is_gap(text[3..]) }
+  comment_size(text) is some(size) and is_gap(text[size..])
 }
 
 // Whether this is the token that follows `from`, with nothing but a gap in between.
@@ -183,12 +195,4 @@ fn number_end(source: [u8], start: Size) -> Size {
   }
 
   end
-}
-
-proof fn blanks_are_spacing(source: [u8], at: Int) {
-  require 0 <= at <= source.size
-  decreases source.size - at
-  claim past_spacing(source, at) == past_spacing(source, source.skip(at, blanks))
-
-  if at < source.size { blanks_are_spacing(source, at + 1) }
 }

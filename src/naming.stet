@@ -62,7 +62,7 @@ pub fn Namer.code(
   claim if channel.is_writing()
       and actual is some(text)
       and text.size <= max_size
-      and (not pool.is_scoped or @lexicon.lists(pool, text)) {
+      and (not pool.is_scoped or (old @lexicon).lists(pool, text)) {
     succeeds and @lexicon.text(result) == text
   }
 

@@ -47,7 +47,7 @@ pub type Page {
   pub readonly text: List<u8> = [],
   // A hash of the latest comment.
   last_comment: Int = 0,
-  max_size: Size,
+  pub readonly max_size: Size,
   mixer: Mixer = Mixer.new("spacing", 2 * Piece.all.size),
   habits: Habits = Habits {},
   line_start: Size = 0,
@@ -62,6 +62,7 @@ pub type Page {
   // A summary of the last gap between each pair of tokens.
   last_gaps: List<Int> = List.filled(Token.all.size * Token.all.size, 0),
 }
+  claim @text.size <= @max_size
 
 pub fn Page.new(max_size: Size) -> Page { Page { max_size } }
 
@@ -95,6 +96,15 @@ fn Page.text_of(self, piece: Piece) -> Str {
 
 // Returns the piece that `gap` begins with.
 fn Page.first_piece(self, gap: [u8]) -> Piece {
+  proved require lexer.is_gap(gap)
+  claim never panics
+  claim gap.starts_with(@text_of(result)) and (result == :end) == gap.is_empty()
+  claim if result.is_comment() {
+    lexer.comment_size(gap) is some(size) and lexer.is_gap(gap[size..])
+  } else {
+    lexer.is_gap(gap[@text_of(result).size..])
+  }
+
   if gap.is_empty() { return :end }
   Piece.all[1..].first_where(piece => gap.starts_with(@text_of(piece)))
     else panic("the lexer leaves only spacing and comments in a gap")
@@ -124,10 +134,26 @@ pub fn Page.code_gap(
   setting: Setting,
   actual: [u8]?,
 ) {
+  proved require if actual is some(gap) {
+    channel.is_writing() and lexer.is_gap(gap) and gap.size <= @room()
+  }
+
+  claim channel.is_writing() == old channel.is_writing()
+  claim @max_size == old @max_size
+  claim if actual is some(gap) { succeeds and @text == old @text + gap }
+
   start = @text.size
   pair = Int(@previous) * Token.all.size + Int(next)
   var progress = Progress {}
   loop {
+    invariant channel.is_writing() == old channel.is_writing()
+    invariant @max_size == old @max_size
+    invariant if actual is some(gap) {
+      start <= @text.size <= start + gap.size
+        and @text == old @text + gap[..@text.size - start]
+        and lexer.is_gap(gap[@text.size - start..])
+    }
+
     rest = actual.map(gap => gap[@text.size - start..])
     contexts = @contexts(next, progress, @last_gaps[pair], setting)
     question = Question {
@@ -217,6 +243,20 @@ fn Page.code_comment(
   setting: Setting,
   rest: [u8]?,
 ) {
+  proved require if rest is some(gap) {
+    channel.is_writing()
+      and gap.starts_with(@text_of(opening))
+      and opening.is_comment()
+      and lexer.comment_size(gap) is some(size)
+      and size <= @room()
+  }
+
+  claim channel.is_writing() == old channel.is_writing()
+  claim @max_size == old @max_size
+  claim if rest is some(gap) and lexer.comment_size(gap) is some(size) {
+    succeeds and @text == old @text + gap[..size]
+  }
+
   actual = rest.map(
     it => it[@text_of(opening).size..lexer.comment_size(it) else panic("the lexer saw it close")]
   )
@@ -229,6 +269,10 @@ fn Page.code_comment(
 }
 
 pub fn Page.add_token(edit self, edit channel: Channel, token: Token, part: Part, text: [u8]) {
+  claim channel.is_writing() == old channel.is_writing()
+  claim @max_size == old @max_size
+  claim if text.size <= old @room() { succeeds and @text == old @text + text }
+
   column = @column()
   @write(edit channel, part, text)
   @token_columns[Int(token)] = column

@@ -29,3 +29,27 @@ proof fn walk_ends_with_file(choices: [u8], leaves: [Lexeme], steps: Int) {
   grammar.program_ends_with_file()
   if steps > 1 { walk_ends_with_file(choices, leaves, steps - 1) }
 }
+
+// A walk of a complete tree can always take its next step, and ends when the tree is used up.
+pub proof fn Tree.walk_goes_on(self, steps: Int) {
+  require @is_complete(), steps >= 0, progress(@choices, @leaves, steps) is not none
+  claim if progress(@choices, @leaves, steps) is some(it) {
+    if it.remaining.is_empty() {
+      it.leaves == @leaves.size
+    } else {
+      progress(@choices, @leaves, steps + 1) is not none
+    }
+  }
+
+  stuck_walk_stays_stuck(@choices, @leaves, steps + 1, @steps.count)
+  stuck_walk_stays_stuck(@choices, @leaves, @steps.count + 1, steps)
+}
+
+proof fn stuck_walk_stays_stuck(choices: [u8], leaves: [Lexeme], steps: Int, later: Int) {
+  decreases later - steps
+  claim if steps <= later and progress(choices, leaves, steps) is none {
+    progress(choices, leaves, later) is none
+  }
+
+  if steps < later { stuck_walk_stays_stuck(choices, leaves, steps, later - 1) }
+}
