@@ -11,14 +11,22 @@ pub data Entry { source: List<u8>, archive: List<u8>, code_size: Size, ledger: L
 pub fn pack(source: [u8]) -> Entry {
   claim if succeeds { unpacks_to(result.archive, source) }
 
+  // A source is turned away just if it won't parse, and with the parser's own error.
+  claim if fails error { parser.parse(source) fails found and error == found }
+  claim if succeeds { parser.parse(source) succeeds }
+
   Coded { bytes, ledger, .. } = codec.encode(parser.parse(source))
-  var contents = List<u8>()
-  leb128.put(edit contents, u64(source.size))
-  archive = container.seal(contents + bytes)
+  archive = wrap(source.size, bytes)
 
   // This doubles the time, but an entry that couldn't be unpacked would lose someone the contest.
   if not unpacks_to(archive, source) { panic("the archive doesn't unpack to its source") }
   Entry { source, archive, code_size: bytes.size, ledger }
+}
+
+fn wrap(source_size: Size, code: [u8]) -> List<u8> {
+  var contents = List<u8>()
+  leb128.put(edit contents, u64(source_size))
+  container.seal(contents + code)
 }
 
 fn unpacks_to(archive: [u8], source: [u8]) -> Bool {
@@ -30,13 +38,25 @@ pub fn unpack(archive: [u8]) -> Entry fails Damage {
   claim if container.is_refused(archive) { fails }
   claim if succeeds { result.archive == archive }
 
+  (source_size, code) = unwrap(archive)
+  Coded { source, bytes, ledger } = codec.decode(code, source_size) catch _ { fail :garbled }
+  Entry { source, archive, code_size: bytes.size, ledger }
+}
+
+// Returns the source's size, and its code.
+fn unwrap(archive: [u8]) -> (Size, [u8]) fails Damage {
+  claim never panics
+
   contents = container.open(archive)
   var start = 0
   size = leb128.read(contents, edit start) else fail :garbled
-  source_size = Size.of(size) else fail :garbled
-  Coded { source, bytes, ledger } = codec.decode(contents[start..], source_size) catch _ {
-    fail :garbled
-  }
+  (Size.of(size) else fail :garbled, contents[start..])
+}
 
-  Entry { source, archive, code_size: bytes.size, ledger }
+pub proof fn what_is_wrapped_unwraps(source_size: Size, code: [u8]) {
+  claim if wrap(source_size, code) returns archive { unwrap(archive) == (source_size, code) }
+
+  contents = leb128.encoding(source_size) + code
+  leb128.reads_back(contents, u64(source_size))
+  if contents.size <= 1 << 48 { container.what_is_sealed_opens(contents) }
 }

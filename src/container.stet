@@ -37,6 +37,8 @@ pub fn seal(contents: [u8]) -> List<u8> {
 }
 
 pub fn open(archive: [u8]) -> [u8] fails Damage {
+  claim never panics
+
   if archive.is_empty() { fail :truncated }
   if not has_mark(archive) { fail :not_an_archive }
   if (archive.get(1) else fail :truncated) != version { fail :unknown_version }

@@ -87,6 +87,12 @@ fn read_input(input: cli.File, output: cli.File?) -> List<u8> {
 }
 
 fn packed(file: cli.File, source: [u8]) -> Entry {
+  claim if fails refusal {
+    any archive.pack(_) failed error {
+      refusal.message.starts_with("{file.text()}:{error.line}:{error.column}: ")
+    }
+  }
+
   archive.pack(source) catch error { fail Refusal { message: "{file.text()}:{error.message()}" } }
 }
 
