@@ -26,6 +26,7 @@ pub proof fn folding_loses_nothing(text: [u8]) { claim unfold_case(fold(text)) =
 
 // Returns the text's symbols, of which the last is the end mark.
 pub fn fold(text: [u8]) -> List<u8> {
+  claim never panics
   claim reading(result).text == text
   claim 0 < result.size <= 2 * text.size + 1
   claim every at, symbol in result { (symbol == end_mark) == (at == result.size - 1) }
@@ -52,6 +53,7 @@ pub fn fold(text: [u8]) -> List<u8> {
 }
 
 pub fn unfold_case(symbols: [u8]) -> List<u8> {
+  claim never panics
   claim result == reading(symbols).text
 
   var text = List<u8>(), is_locked = false, is_shifted = false

@@ -63,6 +63,8 @@ fn Interval.split(self, chance: Chance) -> u64 {
 
 // Writes or reads one bit, and returns it.
 pub fn Coder.code(edit self, actual: Bool?, chance: Chance) -> Bool {
+  proved require if @is_writing() { actual is not none }
+  claim never panics except [Reader.advance]  // That only counts the bytes that are read.
   claim @is_writing() == old @is_writing()
   claim if @is_writing() { succeeds and actual == result }
   claim if succeeds {

@@ -94,8 +94,9 @@ pub fn Channel.code_choice(
   actual: Int?,
 ) -> Size {
   require 1 <= count <= line_size
+  proved require if @is_writing() { actual is some(it) and 0 <= it < count }
   claim @is_writing() == old @is_writing()
-  claim if @is_writing() and actual is some(it) and 0 <= it < count { succeeds and result == it }
+  claim if @is_writing() { succeeds and result == actual }
 
   lines = @find_lines(mixer, question.contexts)
   for choice in 0..count - 1 {
@@ -111,8 +112,9 @@ pub fn Channel.code_choice(
 
 // Codes a yes or a no. A guess of 1 expects a yes.
 pub fn Channel.code_flag(edit self, edit mixer: Mixer, question: Question, actual: Bool?) -> Bool {
+  proved require if @is_writing() { actual is not none }
   claim @is_writing() == old @is_writing()
-  claim if @is_writing() { succeeds and actual == result }
+  claim if @is_writing() { succeeds and result == actual }
 
   guessed = question.guess_states_by(answer => answer == 1)
   @code_bit(edit mixer, question, @find_lines(mixer, question.contexts), 0, guessed, actual)
@@ -120,16 +122,15 @@ pub fn Channel.code_flag(edit self, edit mixer: Mixer, question: Question, actua
 
 // Codes a number below 16, highest bit first.
 pub fn Channel.code_nibble(edit self, edit mixer: Mixer, question: Question, actual: Int?) -> Size {
+  proved require if @is_writing() { actual is some(it) and 0 <= it < 16 }
   claim @is_writing() == old @is_writing()
-  claim if @is_writing() and actual is some(it) and 0 <= it < 16 { succeeds and result == it }
+  claim if @is_writing() { succeeds and result == actual }
 
   lines = @find_lines(mixer, question.contexts)
   var node = 1
   for shift in reverse 0..4 {
     invariant @is_writing() == old @is_writing()
-    invariant if @is_writing() and actual is some(it) and 0 <= it < 16 {
-      node == (16 + it) >> shift
-    }
+    invariant if @is_writing() and actual is some(it) { node == (16 + it) >> shift }
 
     guessed = question.guess_states_by(answer => {
       if (16 + answer) >> (shift + 1) == node { (answer >> shift) & 1 == 1 } else { none }
@@ -205,8 +206,9 @@ simd fn Channel.code_bit(
   guessed: [Int; guess_count],
   actual: Bool?,
 ) -> Bool {
+  proved require if @is_writing() { actual is not none }
   claim @is_writing() == old @is_writing()
-  claim if @is_writing() { succeeds and actual == result }
+  claim if @is_writing() { succeeds and result == actual }
 
   simd.enable_gathers()
 

@@ -32,9 +32,8 @@ pub fn decode(bytes: [u8], source_size: Size) -> Coded fails Garbled {
 }
 
 fn run(take coder: Coder, source_size: Size, actual: read Tree?) -> Coded {
-  proved require if actual is some(tree) {
-    coder.is_writing() and tree.is_complete() and tree.source.size == source_size
-  }
+  proved require coder.is_writing() == (actual is not none)
+  proved require if actual is some(tree) { tree.is_complete() and tree.source.size == source_size }
 
   claim if actual is some(tree) { succeeds and result.source == tree.source }
   claim if succeeds { result.source.size == source_size }
@@ -87,7 +86,9 @@ spec fn Codec.is_like(self, before: Codec) -> Bool {
   @channel.is_writing() == before.channel.is_writing() and @page.max_size == before.page.max_size
 }
 
-spec fn Codec.can_write(self, leaf: Leaf) -> Bool {
+// A decoder is given nothing, and an encoder a leaf that there's room for.
+spec fn Codec.can_code(self, actual: Leaf?) -> Bool {
+  leaf = actual else return not @channel.is_writing()
   @channel.is_writing()
     and lexer.is_gap(leaf.gap)
     and leaf.gap.size + leaf.text.size <= @page.room()
@@ -100,11 +101,9 @@ fn leaf_at(tree: Tree, index: Size) -> Leaf {
 }
 
 fn Codec.code_tree(edit self, actual: read Tree?) {
+  proved require @channel.is_writing() == (actual is not none)
   proved require if actual is some(tree) {
-    @channel.is_writing()
-      and tree.is_complete()
-      and @page.text.is_empty()
-      and @page.max_size == tree.source.size
+    tree.is_complete() and @page.text.is_empty() and @page.max_size == tree.source.size
   }
 
   claim @is_like(old self)
@@ -149,11 +148,12 @@ fn Codec.code_tree(edit self, actual: read Tree?) {
 }
 
 fn Codec.code_node(edit self, place: Place, rule: Rule, actual: Int?) -> Size {
-  claim @is_like(old self)
-  claim @page.text == old @page.text
-  claim if @channel.is_writing() and actual is some(it) and 0 <= it < rule.production_count() {
-    succeeds and result == it
+  proved require if @channel.is_writing() {
+    actual is some(it) and 0 <= it < rule.production_count()
   }
+
+  claim @is_like(old self) and @page.text == old @page.text
+  claim if @channel.is_writing() { succeeds and result == actual }
 
   count = rule.production_count()
   choice = if count == 1 { 0 } else { @code_choice(place, :syntax, Int(rule), count, actual) }
@@ -169,6 +169,8 @@ fn Codec.code_choice(
   count: Size,
   actual: Int?,
 ) -> Size {
+  proved require if @channel.is_writing() { actual is some(it) and 0 <= it < count }
+
   contexts = @trail.node_contexts(place)
   @channel.prefetch(@mixer, contexts)
   guesses = @repeats.ask(u32(2 * place), @trail.repeat_keys())
@@ -179,14 +181,15 @@ fn Codec.code_choice(
 }
 
 fn Codec.code_gap(edit self, place: Place, next: Token, actual: Leaf?) {
-  proved require if actual is some(leaf) { @can_write(leaf) }
+  proved require @can_code(actual)
 
   @page.code_gap(edit @channel, edit @speller, next, @trail.gap_setting(place), actual?.gap)
 }
 
 fn Codec.code_token(edit self, place: Place, token: Token, actual: Leaf?) {
+  proved require @can_code(actual)
   proved require if actual is some(leaf) {
-    @can_write(leaf) and token != :identifier and lexer.is_spelling(token, leaf.text)
+    token != :identifier and lexer.is_spelling(token, leaf.text)
   }
 
   claim @is_like(old self)
@@ -219,7 +222,7 @@ table pools_for(role: Role) -> (Pool?, Pool?) {
 }
 
 fn Codec.code_name(edit self, place: Place, role: Role, actual: Leaf?) {
-  proved require if actual is some(leaf) { @can_write(leaf) }
+  proved require @can_code(actual)
   claim @is_like(old self)
   claim if actual is some(leaf) {
     succeeds and @page.text == old @page.text + leaf.gap + leaf.text
@@ -235,23 +238,28 @@ fn Codec.code_name(edit self, place: Place, role: Role, actual: Leaf?) {
 // Codes what kind of declaration a use refers to. Those pools come first, and `undeclared` ends
 // them.
 fn Codec.code_binding(edit self, place: Place, actual: Leaf?) -> Pool {
+  proved require if @channel.is_writing() { actual is not none }
+
   choice = actual.map(leaf => Int(@pool_of_use(leaf.text)))
   Pool.all[@code_choice(place, :names, Rule.all.size, Int(Pool.undeclared) + 1, choice)]
 }
 
 fn Codec.pool_of_use(self, name: [u8]) -> Pool {
-  claim result == :undeclared or (result.is_scoped and @namer.lexicon.lists(result, name))
+  claim (result == :undeclared or result.is_scoped) and @namer.lexicon.can_name(result, name)
 
   word = @namer.lexicon.find(name) else return :undeclared
   @namer.lexicon.binding(word) else :undeclared
 }
 
 fn Codec.code_word(edit self, place: Place, token: Token, pool: Pool, actual: Leaf?) -> WordId {
+  proved require if @channel.is_writing() {
+    actual is some(leaf)
+      and leaf.text.size <= @page.room()
+      and @namer.lexicon.can_name(pool, leaf.text)
+  }
+
   claim @is_like(old self)
-  claim if @channel.is_writing()
-      and actual is some(leaf)
-      and leaf.text.size <= old @page.room()
-      and (not pool.is_scoped or (old @namer.lexicon).lists(pool, leaf.text)) {
+  claim if @channel.is_writing() and actual is some(leaf) {
     succeeds and @page.text == old @page.text + leaf.text
   }
 

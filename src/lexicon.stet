@@ -129,8 +129,9 @@ pub spec fn Lexicon.has(self, pool: Pool, word: Int) -> Bool {
   0 <= word < @words.size and @words[word].positions[Int(pool)] is not none
 }
 
-pub spec fn Lexicon.lists(self, pool: Pool, text: [u8]) -> Bool {
-  @ids.get(text) is some(word) and @has(pool, word)
+// A scoped pool's words are never spelled out, so they have to be there already.
+pub spec fn Lexicon.can_name(self, pool: Pool, text: [u8]) -> Bool {
+  not pool.is_scoped or (@ids.get(text) is some(word) and @has(pool, word))
 }
 
 pub fn Lexicon.new() -> Lexicon {

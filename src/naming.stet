@@ -58,11 +58,12 @@ pub fn Namer.code(
   max_size: Size,
   actual: [u8]?,
 ) -> WordId {
+  proved require if channel.is_writing() {
+    actual is some(text) and text.size <= max_size and @lexicon.can_name(pool, text)
+  }
+
   claim channel.is_writing() == old channel.is_writing()
-  claim if channel.is_writing()
-      and actual is some(text)
-      and text.size <= max_size
-      and (not pool.is_scoped or (old @lexicon).lists(pool, text)) {
+  claim if channel.is_writing() and actual is some(text) {
     succeeds and @lexicon.text(result) == text
   }
 
@@ -101,8 +102,9 @@ fn Namer.code_is_known(
   clues: Clues,
   actual: Bool?,
 ) -> Bool {
+  proved require if channel.is_writing() { actual is not none }
   claim channel.is_writing() == old channel.is_writing()
-  claim if channel.is_writing() { succeeds and actual == result }
+  claim if channel.is_writing() { succeeds and result == actual }
   claim identical(@lexicon, old @lexicon)
 
   var contexts = clues.contexts
@@ -119,11 +121,10 @@ fn Namer.code_member(
   clues: Clues,
   actual: WordId?,
 ) -> WordId {
+  proved require if channel.is_writing() { actual is some(word) and @lexicon.has(pool, word) }
   claim channel.is_writing() == old channel.is_writing()
   claim identical(@lexicon, old @lexicon)
-  claim if channel.is_writing() and actual is some(word) and @lexicon.has(pool, word) {
-    succeeds and result == word
-  }
+  claim if channel.is_writing() { succeeds and result == actual }
 
   // Even from forged input, the word is one that's in the pool, and so in scope.
   claim if succeeds { @lexicon.has(pool, result) }
@@ -245,11 +246,10 @@ fn Namer.code_position(
   clues: Clues,
   actual: Size?,
 ) -> Size {
+  proved require if channel.is_writing() { actual is some(it) and it < @lexicon.members(pool).size }
   claim channel.is_writing() == old channel.is_writing()
   claim identical(@lexicon, old @lexicon)
-  claim if channel.is_writing() and actual is some(it) and it < @lexicon.members(pool).size {
-    succeeds and result == it
-  }
+  claim if channel.is_writing() { succeeds and result == actual }
 
   size = @lexicon.members(pool).size
   if size == 0 { fail Garbled {} }
@@ -257,7 +257,7 @@ fn Namer.code_position(
   var position = 0
   for shift in reverse 0..u64(size - 1).bit_width() {
     invariant channel.is_writing() == old channel.is_writing()
-    invariant if channel.is_writing() and actual is some(it) and it < size {
+    invariant if channel.is_writing() and actual is some(it) {
       position <= it < position + (1 << shift)
     }
 

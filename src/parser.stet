@@ -87,6 +87,7 @@ pub spec fn is_fair(error: SyntaxError, source: [u8]) -> Bool {
 }
 
 pub fn parse(source: [u8]) -> Tree {
+  claim never panics
   claim if succeeds { result.source == source and result.is_complete() }
   claim if fails error { is_fair(error, source) }
 

@@ -134,9 +134,8 @@ pub fn Page.code_gap(
   setting: Setting,
   actual: [u8]?,
 ) {
-  proved require if actual is some(gap) {
-    channel.is_writing() and lexer.is_gap(gap) and gap.size <= @room()
-  }
+  proved require channel.is_writing() == (actual is not none)
+  proved require if actual is some(gap) { lexer.is_gap(gap) and gap.size <= @room() }
 
   claim channel.is_writing() == old channel.is_writing()
   claim @max_size == old @max_size
@@ -243,9 +242,9 @@ fn Page.code_comment(
   setting: Setting,
   rest: [u8]?,
 ) {
+  proved require channel.is_writing() == (rest is not none)
   proved require if rest is some(gap) {
-    channel.is_writing()
-      and gap.starts_with(@text_of(opening))
+    gap.starts_with(@text_of(opening))
       and opening.is_comment()
       and lexer.comment_size(gap) is some(size)
       and size <= @room()

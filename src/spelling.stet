@@ -40,10 +40,9 @@ pub fn Speller.code(
   max_size: Size,
   actual: [u8]?,
 ) -> List<u8> {
+  proved require if channel.is_writing() { actual is some(text) and text.size <= max_size }
   claim channel.is_writing() == old channel.is_writing()
-  claim if channel.is_writing() and actual is some(text) and text.size <= max_size {
-    succeeds and result == text
-  }
+  claim if channel.is_writing() and actual is some(text) { succeeds and result == text }
 
   symbols = actual.map(text => alphabet.fold(text))
   var coded = List<u8>(), so_far = Int(style)
@@ -110,8 +109,9 @@ fn Speller.code_symbol(
   symbol_guesses: [Guess; 2],
   actual: u8?,
 ) -> u8 {
+  proved require if channel.is_writing() { actual is not none }
   claim channel.is_writing() == old channel.is_writing()
-  claim if channel.is_writing() and actual is some(symbol) { succeeds and result == symbol }
+  claim if channel.is_writing() { succeeds and result == actual }
 
   var code: Code = 1
   proof if actual is some(symbol) { alphabet.nibbles_lead_to(symbol, 1) }
