@@ -83,6 +83,29 @@ test "whatever the grammar allows comes back exactly" (seed: u64) {
   expect round_trip(source) == source.bytes
 }
 
+// With more names than a pool offers, some are coded by their position, among ones that are hidden.
+fn crowded_source(seed: u64) -> Text {
+  var rng = random.new(seed), source = "fn f() \{", depth = 1
+  for _ in 0..600 {
+    name = "v{rng.below(60)}"
+    match rng.below(20) {
+      0..=1 => (source, depth) = (source + "\{", depth + 1)
+      2 if depth > 1 => (source, depth) = (source + "}", depth - 1)
+      3..=8 => source.add("let {name}=1;")
+      9..=10 => source.add("const {name}=1;")
+      else => source.add("{name}.v{rng.below(60)};")
+    }
+  }
+
+  source + "}".repeat(depth)
+}
+
+test "crowded scopes come back exactly" (seed: u64) {
+  set_time_limit(120s)
+  source = crowded_source(seed)
+  expect round_trip(source) == source.bytes
+}
+
 test "a source with one byte changed comes back exactly, unless it no longer parses" (
   at: u16,
   byte: u8,

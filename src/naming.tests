@@ -44,3 +44,17 @@ test "a name from an empty scope is refused" {
   var channel = new_channel(Coder.decoder([1, 2, 3])), namer = Namer.new(), speller = Speller.new()
   expect namer.code(edit channel, edit speller, :local, no_clues, 9, none) fails Garbled {}
 }
+
+test "the position of a name that's hidden is refused" {
+  var writer = new_channel(Coder.encoder()), namer = Namer.new(), speller = Speller.new()
+  for name in ["a", "b"] {
+    word = namer.lexicon.intern(name)
+    namer.lexicon.declare(word, :local)
+    namer.lexicon.declare(word, :constant)
+  }
+
+  var forger = copy namer
+  _ = forger.code_position(edit writer, :local, no_clues, 1)
+  var reader = new_channel(Coder.decoder(writer.coder.finish()))
+  expect namer.code(edit reader, edit speller, :local, no_clues, 9, none) fails Garbled {}
+}
