@@ -131,6 +131,7 @@ fn Reader.advance(edit self) {
 
 // Returns the coded bytes. A decoder fails unless its input ends just as an encoder's would have.
 pub fn Coder.finish(take self) -> List<u8> {
+  claim never panics
   claim if old @is_writing() { succeeds and result == code_for(old @decisions) }
   claim if (old self).is_following(old @decisions) { succeeds }
 
