@@ -34,7 +34,6 @@ pub fn fold(text: [u8]) -> List<u8> {
   var symbols = List<u8>(), is_locked = false
   for at, byte in text {
     invariant reading(symbols) == Reading { text: text[..at], is_locked }
-    invariant symbols.size <= 2 * at and not symbols.has(end_mark)
 
     if byte.is_letter() and (byte is 'A'..='Z') != is_locked {
       if is_locked or text[at + 1..] is ['A'..='Z', ..] {
@@ -57,9 +56,7 @@ pub fn unfold_case(symbols: [u8]) -> List<u8> {
   claim result == reading(symbols).text
 
   var text = List<u8>(), is_locked = false, is_shifted = false
-  for at, symbol in symbols {
-    invariant reading(symbols[..at]) == Reading { text, is_locked, is_shifted }
-
+  for symbol in symbols {
     if symbol == lock_mark {
       is_locked = not is_locked
     } else if symbol != shift_mark and symbol != end_mark {

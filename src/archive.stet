@@ -55,8 +55,4 @@ fn unwrap(archive: [u8]) -> (Size, [u8]) fails Damage {
 
 pub proof fn what_is_wrapped_unwraps(source_size: Size, code: [u8]) {
   claim if wrap(source_size, code) returns archive { unwrap(archive) == (source_size, code) }
-
-  contents = leb128.encoding(source_size) + code
-  leb128.reads_back(contents, u64(source_size))
-  if contents.size <= 1 << 48 { container.what_is_sealed_opens(contents) }
 }

@@ -123,7 +123,7 @@ fn Interval.shifted(self) -> Interval {
 
 fn Reader.advance(edit self) {
   claim @bytes == old @bytes and @next == old @next + 1
-  claim if old @is_loaded() { @is_loaded() } by { window_slides(@bytes, @next - 9) }
+  claim if old @is_loaded() { @is_loaded() }
 
   @window = (@window <<% 8) | u64(@bytes.get(@next) else 0)
   @next += 1

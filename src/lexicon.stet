@@ -241,13 +241,7 @@ pub fn Lexicon.close_scope(edit self) {
   claim @declarations.is_prefix_of(old @declarations)
 
   start = @scopes.pop() else panic("the grammar closes only the scopes that it opens")
-  while @declarations.size > start {
-    invariant old @scopes == @scopes + [start] and start <= @declarations.size
-    invariant @declarations.is_prefix_of(old @declarations)
-    invariant every outer in @scopes { outer <= start }
-
-    @undo_declaration()
-  }
+  while @declarations.size > start { @undo_declaration() }
 }
 
 // Takes back the latest declaration, and uncovers the one that it hid.

@@ -132,7 +132,6 @@ fn Namer.code_member(
   @gather_candidates(pool, clues)
   pool_size = @lexicon.members(pool).size
   for rank in 0..@candidates.size {
-    invariant channel.is_writing() == old channel.is_writing()
     invariant if channel.is_writing() and actual is some(word) {
       every earlier in 0..rank { @candidates[earlier].word != word }
     }

@@ -146,7 +146,6 @@ pub fn Page.code_gap(
   var progress = Progress {}
   loop {
     invariant channel.is_writing() == old channel.is_writing()
-    invariant @max_size == old @max_size
     invariant if actual is some(gap) {
       start <= @text.size <= start + gap.size
         and @text == old @text + gap[..@text.size - start]

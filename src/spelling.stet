@@ -49,7 +49,6 @@ pub fn Speller.code(
   @recent = Int(style)
   if style != :comment { @words = [0, Int(style), 0] }  // Only prose carries on from the last text.
   loop {
-    invariant channel.is_writing() == old channel.is_writing()
     invariant if channel.is_writing() and symbols is some(all) {
       coded.size < all.size and coded == all[..coded.size]
     }
@@ -117,6 +116,8 @@ fn Speller.code_symbol(
   proof if actual is some(symbol) { alphabet.nibbles_lead_to(symbol, 1) }
   loop {
     invariant channel.is_writing() == old channel.is_writing()
+
+    // The nibbles so far are the start of the symbol's code.
     invariant if channel.is_writing() and actual is some(symbol) {
       alphabet.next_nibble(symbol, code) is not none
     }

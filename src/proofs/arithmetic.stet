@@ -136,7 +136,6 @@ proof fn every_draft_allows_the_code(message: [Decision], done: Int) {
 
   if done < message.size {
     every_draft_allows_the_code(message, done + 1)
-    prove message[..done + 1][..done] == message[..done]
     settling_allows_no_more(draft_of(message[..done]).narrowed(message[done]), code_for(message))
   }
 }

@@ -26,6 +26,7 @@ proof fn walk_ends_with_file(choices: [u8], leaves: [Lexeme], steps: Int) {
     }
   }
 
+  // The first step puts the end of the file last, and it stays there until it's reached.
   grammar.program_ends_with_file()
   if steps > 1 { walk_ends_with_file(choices, leaves, steps - 1) }
 }
