@@ -46,6 +46,14 @@ spec fn is_source_in(input: cli.File, bytes: [u8]) -> Bool {
   any archive.unpack(given) returned entry { was_read(input, given) and bytes == entry.source }
 }
 
+spec fn has_io_failed() -> Bool {
+  io.is_same_file failed _
+    or io.read failed _
+    or io.save failed _
+    or write_source failed _
+    or io.write_stdout failed _
+}
+
 spec fn code_for(archive: [u8], contest: Contest) -> u8 {
   if contest.limit is some(limit) and archive.size > limit { 3 } else { 0 }
 }
@@ -178,6 +186,12 @@ fn main() -> u8 {
   // It exits with 1 just if its input is refused.
   claim cli.read<Command> failed _
     or (result == 1) == (archive.pack failed _ or archive.unpack failed _)
+
+  // It exits with 2 only for a wrong command line, or for trouble with a file.
+  claim result != 2
+    or cli.read<Command> failed _
+    or io.is_same_file returned true
+    or has_io_failed()
 
   command = cli.read<Command>("kickpack") catch e { return cli.report(e) }
   exit = run(command) catch failure {
