@@ -77,21 +77,47 @@ pack less tightly.
 
 ## What's proved, and what isn't
 
-Proved:
-- An archive that's cut short anywhere, or has any one byte changed, is refused. Whatever is sealed in the
-  container opens to the same bytes, and no input can crash the code that opens it.
-- `pack` and `unpack` write their output only after packing or unpacking has succeeded.
-- The verdict is "fits" exactly when the archive is within the limit, and the packed sizes of the report's
-  parts add up to the archive's size. How they're split and printed is only tested.
+The exact round trip is proved stage by stage, but not as a whole. So it's also **checked on every run**:
+`pack` unpacks its own archive and compares that with the source before it writes anything, which is why
+it takes twice as long. If they differed, it would crash and leave your files alone.
 
-Checked on every run: `pack` unpacks its own archive and compares that with the source before it writes
-anything, which is why it takes twice as long.
+### The round trip
+
+| Stage | Proved | Where the proof stops |
+|-|-|-|
+| Parsing | No source crashes the parser. A tree's tokens and gaps are the whole source, a gap has only spacing and whole comments, and the grammar derives those tokens. | That every valid team is accepted is only tested. |
+| Case | Any bytes come back from having their case folded, and each symbol from its nibbles. | |
+| Scopes | The lexicon binds a name to its latest declaration in an open scope, and closing a scope uncovers what it hid. A used name is always in the pool that's coded for it. | That scopes open and close where the language says is only tested. |
+| Encoding | The source that the encoder rebuilds from its choices, names, comments and spacing is exactly the one that was parsed. It never finds a tree garbled or a gap unknown, and always has a value to write. | The models' indexes and counts are checked at run time, so a slip there could still crash. |
+| Arithmetic coder | Given the encoder's chances, the decoder reads back any series of bits, and accepts its end. | |
+| Container | The source's size and code come out as they went in, and no input can crash the code that opens it. | |
+
+What's missing is that the decoder's models work out the same chances, and so the same values, as the
+encoder's did. Both run the same code. That they agree is checked on every run, and tested on sources
+drawn from the whole grammar, on shadowed and undeclared names, on deep nesting and on megabytes.
+
+### The other rules
+
+Proved:
+- A syntax error's line and column are those of the start of a token, or of the stray byte, comment,
+  string or number that it complains of. An unexpected token is named rightly, and the refusal begins
+  with the file and that place. That it's the *first* token that can't fit is only tested, against a
+  second parser with no lookahead.
+- An archive that's cut short anywhere, or has any one byte changed, is refused.
+- `pack` saves only the archive that it made from its input, and `unpack` writes only the source that it
+  got from its input. Each writes only to the output that was named, and only after finding that it isn't
+  the input. No command changes a file in any other way. The proof follows `unpack`'s bytes to standard
+  output, but for a file it stops at `write_source` in src/main.stet, which is tested.
+- `pack` and `unpack` exit with 0 or 3 only once their output is written. `pack` and `report` choose 3
+  exactly when the archive is over the limit. A command exits with 1 exactly when its input is refused,
+  and with 2 only for a wrong command line or trouble with a file.
+- The report ends by saying that there are bytes to spare exactly when the archive is within a limit, and
+  the packed sizes of its parts add up to the archive's size. How they're split and printed is only tested.
 
 Only tested:
-- Every source that parses can be packed: sources drawn from the whole grammar, shadowed and undeclared
-  names, deep nesting and megabytes of input.
-- The places of syntax errors, the sizes achieved, and that output is saved whole or not at all and never
-  over the input.
+- Archives from an earlier build still open, and the same source still packs to the same bytes.
+  test/format.sh has an archive for each size of the models' table, and test/large.sh a checksum for 3 MB.
+- The sizes and times achieved, and that output is saved whole or not at all.
 - Forged contents with a valid checksum don't crash the decoder.
 
 Damage to several bytes is left to a CRC-32, which misses about one case in four billion. It's no defence
