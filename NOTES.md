@@ -17,7 +17,8 @@
    no command overwrites its own input.
 6. A generated team packs clearly smaller than coding by byte frequencies would make it, and a few
    megabytes take seconds.
-7. An archive that I packed with an earlier build still opens, as long as the format's version is the same.
+7. An archive that I packed with an earlier build still opens.
+8. The end of a long source packs about as well as its start, even if it's hard to predict.
 
 ## Other rules
 - An output file that already exists is replaced without asking.
@@ -28,7 +29,7 @@
 - Only the first syntax error is reported. Its column counts characters, with a tab as one, and a line
   ends at LF.
 - The size by byte frequencies is that of an ideal code, with nothing added for its table.
-- An archive of another format version is refused. The grammar, the models and the primer are all part
-  of the format.
+- `pack` writes version 2 of the format. Version 1 still opens, and any other is refused. The grammar, the
+  models and the primer are all part of the format.
 - There's no limit on a source's size or nesting. Unpacking stops at the size that the archive declares,
   which for repetitive source can be thousands of times the archive's own.

@@ -115,9 +115,10 @@ Proved:
   the packed sizes of its parts add up to the archive's size. How they're split and printed is only tested.
 
 Only tested:
-- Archives from an earlier build still open, and the same source still packs to the same bytes.
+- Archives of version 1 still open, and the same source still packs to the same bytes of version 2.
   test/format.sh has an archive for each size of the models' table, and test/large.sh a checksum for 3 MB.
-- The sizes and times achieved, and that output is saved whole or not at all.
+- The sizes and times achieved, and that packing doesn't get worse as a source goes on (test/steady.sh).
+- Output is saved whole or not at all.
 - Forged contents with a valid checksum don't crash the decoder.
 
 Damage to several bytes is left to a CRC-32, which misses about one case in four billion. It's no defence

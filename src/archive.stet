@@ -1,9 +1,10 @@
 // Packs and unpacks whole files. The container holds the source's size, as a varint, and its code.
 import leb128
 import ./codec { Coded }
-import ./container { Damage }
+import ./container { Damage, Opened }
 import ./ledger { Ledger }
 import ./parser
+import ./versions { Version }
 
 // A source and its archive. `code_size` of the archive's bytes are the arithmetic coder's.
 pub data Entry { source: List<u8>, archive: List<u8>, code_size: Size, ledger: Ledger }
@@ -38,21 +39,26 @@ pub fn unpack(archive: [u8]) -> Entry fails Damage {
   claim if container.is_refused(archive) { fails }
   claim if succeeds { result.archive == archive }
 
-  (source_size, code) = unwrap(archive)
-  Coded { source, bytes, ledger } = codec.decode(code, source_size) catch _ { fail :garbled }
+  (version, source_size, code) = unwrap(archive)
+  Coded { source, bytes, ledger } = codec.decode(version, code, source_size) catch _ {
+    fail :garbled
+  }
+
   Entry { source, archive, code_size: bytes.size, ledger }
 }
 
-// Returns the source's size, and its code.
-fn unwrap(archive: [u8]) -> (Size, [u8]) fails Damage {
+// Returns the format's version, the source's size, and its code.
+fn unwrap(archive: [u8]) -> (Version, Size, [u8]) fails Damage {
   claim never panics
 
-  contents = container.open(archive)
+  Opened { version, contents } = container.open(archive)
   var start = 0
   size = leb128.read(contents, edit start) else fail :garbled
-  (Size.of(size) else fail :garbled, contents[start..])
+  (version, Size.of(size) else fail :garbled, contents[start..])
 }
 
 pub proof fn what_is_wrapped_unwraps(source_size: Size, code: [u8]) {
-  claim if wrap(source_size, code) returns archive { unwrap(archive) == (source_size, code) }
+  claim if wrap(source_size, code) returns archive {
+    unwrap(archive) == (versions.latest, source_size, code)
+  }
 }

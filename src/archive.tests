@@ -3,6 +3,7 @@ import crc
 const harbour: [u8] = embed "../examples/harbour.kick"
 const harbour_archive: [u8] = embed "../examples/harbour.kpk"
 const team_archive: [u8] = embed "../test/archives/team_20k.kpk"
+const counting_archive: [u8] = embed "../test/archives/counting.kpk"
 const sample = "// Keep it simple.\nfn f(a) \{\n  say(\"go\", a + 1.5);\n}\n"
 
 test "a source comes back, and one that won't parse is turned away" {
@@ -26,7 +27,7 @@ test "forged contents are refused, or are a source of the size that they claim" 
   change: u8,
 ) {
   set_time_limit(120s)
-  var contents = copy container.open(harbour_archive)
+  var contents = copy container.open(harbour_archive).contents
   contents[2 + Int(at) % (contents.size - 2)] ^= change
   unpacked = unpack(container.seal(contents)) catch :garbled { return }
   expect unpacked.source.size == harbour.size
@@ -47,7 +48,7 @@ test "a size that the contents can't live up to is refused" {
 }
 
 // If this fails, the models have changed, and archives that people already have would be misread.
-// Raise the version in container.stet, and pack the examples again. test/format.sh has more.
+// Add a version to versions.stet, and pack examples/harbour.kpk again. test/format.sh has more.
 test "the format hasn't changed" {
   expect pack(harbour).archive == harbour_archive and unpack(harbour_archive).source == harbour
 }
@@ -55,4 +56,12 @@ test "the format hasn't changed" {
 test "an archive of a larger team, from an earlier build, still opens" {
   source = unpack(team_archive).source
   expect source.size == 20_132 and crc.crc32(0, source) == 0xd788_a28d
+}
+
+// The versions agree on most short sources, but not on this one.
+test "an archive is unpacked by the models of its own version" {
+  source = "const A = [{List.filled_by(4000, i => "{i}, ").join("")}];\n"
+  expect container.open(counting_archive).version == :v1
+  expect unpack(counting_archive).source == source.bytes
+  expect unpack(container.seal(container.open(counting_archive).contents)) fails :garbled
 }

@@ -6,6 +6,7 @@ import cpu/simd
 import ./arithmetic { Chance, Coder, certain }
 import ./counters { Counter }
 import ./ledger { Ledger, Part }
+import ./versions { Version }
 
 pub const max_contexts = 14
 const guess_count = 2
@@ -75,14 +76,28 @@ pub fn Mixer.new(name: Str, kinds: Size) -> Mixer {
 // Where a question's counters are. A node's counter is at `start ^ node`.
 data Lines { count: Size, starts: [Int; lanes], tags: [u32; lanes] }
 
-pub type Channel { pub coder: Coder, pub ledger: Ledger, counters: List<Counter> }
+pub type Channel {
+  pub coder: Coder,
+  pub ledger: Ledger,
+  counters: List<Counter>,
+  max_correction: F32,
+}
 
 pub spec fn Channel.is_writing(self) -> Bool { @coder.is_writing() }
 
-pub fn Channel.new(take coder: Coder, counter_count: Size) -> Channel {
+pub fn Channel.new(
+  take coder: Coder,
+  counter_count: Size,
+  version: Version = versions.latest,
+) -> Channel {
   require counter_count.is_power_of_two(), line_size <= counter_count <= 1 << 24
 
-  Channel { coder, ledger: Ledger.new(), counters: List.filled(counter_count, Counter.unused()) }
+  Channel {
+    coder,
+    ledger: Ledger.new(),
+    counters: List.filled(counter_count, Counter.unused()),
+    max_correction: version.max_correction,
+  }
 }
 
 // Codes one of `count` choices, by asking about each in turn. The likely ones should come first.
@@ -254,7 +269,8 @@ simd fn Channel.code_bit(
   by_kind.learn(opinions, corrections, error * shared_rate)
   by_experience.learn(opinions, corrections, error * shared_rate)
   for lane in 0..lanes {
-    mixer.by_state[lane][states[lane] & 255] += error * state_rate
+    learned = corrections[lane] + error * state_rate
+    mixer.by_state[lane][states[lane] & 255] = learned.clamp(-@max_correction, @max_correction)
   }
 
   for lane in 0..lanes { seen[lane] = seen[lane].after(bit) }

@@ -12,6 +12,7 @@ import ./spacing { Page }
 import ./spelling { Speller }
 import ./tokens { Token }
 import ./trail { Trail }
+import ./versions { Version }
 
 pub data Coded { source: List<u8>, bytes: List<u8>, ledger: Ledger }
 
@@ -21,24 +22,26 @@ pub fn encode(tree: Tree) -> Coded {
   // The encoder rebuilds the source from the decisions that it writes, just as a decoder will.
   claim result.source == tree.source
 
-  run(Coder.encoder(), tree.source.size, tree) catch Garbled(_) { panic("only a decoder fails") }
+  run(Coder.encoder(), versions.latest, tree.source.size, tree) catch Garbled(_) {
+    panic("only a decoder fails")
+  }
 }
 
 // Fails unless `bytes` are the whole of a source of this size.
-pub fn decode(bytes: [u8], source_size: Size) -> Coded fails Garbled {
+pub fn decode(version: Version, bytes: [u8], source_size: Size) -> Coded fails Garbled {
   claim if succeeds { result.source.size == source_size }
 
-  run(Coder.decoder(bytes), source_size, none)
+  run(Coder.decoder(bytes), version, source_size, none)
 }
 
-fn run(take coder: Coder, source_size: Size, actual: read Tree?) -> Coded {
+fn run(take coder: Coder, version: Version, source_size: Size, actual: read Tree?) -> Coded {
   proved require coder.is_writing() == (actual is not none)
   proved require if actual is some(tree) { tree.is_complete() and tree.source.size == source_size }
 
   claim if actual is some(tree) { succeeds and result.source == tree.source }
   claim if succeeds { result.source.size == source_size }
 
-  var codec = primed(counter_count(source_size))
+  var codec = primed(counter_count(source_size), version)
   (codec.channel.coder, codec.channel.ledger) = (coder, Ledger.new())
   codec.page.start_again(source_size)
   codec.trail = Trail.new()
@@ -56,8 +59,12 @@ fn run(take coder: Coder, source_size: Size, actual: read Tree?) -> Coded {
 // The sample is part of the format: changing a byte of it makes existing archives unreadable.
 const primer: [u8] = embed "primer.kick"
 
-fn primed(counters: Size) -> Codec {
-  var codec = Codec { channel: Channel.new(Coder.encoder(), counters), page: Page.new(primer.size) }
+fn primed(counters: Size, version: Version) -> Codec {
+  var codec = Codec {
+    channel: Channel.new(Coder.encoder(), counters, version),
+    page: Page.new(primer.size),
+  }
+
   codec.code_tree(parser.parse(primer)) catch _ { panic("the primer is a valid team") }
   codec
 }

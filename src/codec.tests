@@ -3,7 +3,10 @@ import random
 const harbour: [u8] = embed "../examples/harbour.kick"
 
 fn encoded(source: [u8]) -> Coded { encode(parser.parse(source)) }
-fn round_trip(source: [u8]) -> List<u8> { decode(encoded(source).bytes, source.size).source }
+
+fn round_trip(source: [u8]) -> List<u8> {
+  decode(versions.latest, encoded(source).bytes, source.size).source
+}
 
 test "a real team comes back exactly, and each of its bytes is counted once" {
   expect round_trip(harbour) == harbour
@@ -25,7 +28,7 @@ test "names that are shadowed, undeclared or declared late come back exactly" {
 
 test "the wrong size is refused" {
   bytes = encoded(harbour).bytes
-  expect decode(bytes, harbour.size + each(-1, 1)) fails Garbled {}
+  expect decode(versions.latest, bytes, harbour.size + each(-1, 1)) fails Garbled {}
 }
 
 // These are part of the format, so each step is tried from both sides.

@@ -9,39 +9,38 @@ must not panic
 
 import crc
 import leb128
+import ./versions { Version }
 
 const mark: u8 = 0xfb
-
-// Any change to the grammar or the models makes a new format, and needs a new version.
-const version: u8 = 1
-
 const checksum_size = 4
 
 pub table Damage  | message: Str {
   not_an_archive  | "this isn't a Kick archive"
-  unknown_version | "this archive is damaged, or comes from another version of kickpack"
+  unknown_version | "this archive is damaged, or comes from a later version of kickpack"
   truncated       | "this archive is truncated: it's shorter than its header says"
   trailing_bytes  | "this archive is damaged: it's longer than its header says"
   bad_checksum    | "this archive is damaged: its checksum is wrong"
   garbled         | "this archive is damaged: its contents don't decode"
 }
 
+pub data Opened { version: Version, contents: [u8] }
+
 pub fn has_mark(bytes: [u8]) -> Bool { bytes.first() == mark }
 
 pub fn seal(contents: [u8]) -> List<u8> {
-  var archive: List<u8> = [mark, version]
+  var archive: List<u8> = [mark, versions.latest.byte]
   leb128.put(edit archive, u64(contents.size))
   archive.extend(contents)
   archive.put_le32(crc.crc32(0, archive))
   archive
 }
 
-pub fn open(archive: [u8]) -> [u8] fails Damage {
+pub fn open(archive: [u8]) -> Opened fails Damage {
   claim never panics
 
   if archive.is_empty() { fail :truncated }
   if not has_mark(archive) { fail :not_an_archive }
-  if (archive.get(1) else fail :truncated) != version { fail :unknown_version }
+  version = Version.from_byte(archive.get(1) else fail :truncated) else fail :unknown_version
 
   var start = 2
   size = leb128.read(archive, edit start) else fail :truncated
@@ -49,7 +48,7 @@ pub fn open(archive: [u8]) -> [u8] fails Damage {
   if end < start or size > u64(end - start) { fail :truncated }
   if size < u64(end - start) { fail :trailing_bytes }
   if archive.le32(end) != crc.crc32(0, archive[..end]) { fail :bad_checksum }
-  archive[start..end]
+  Opened { version, contents: archive[start..end] }
 }
 
 pub spec fn is_refused(archive: [u8]) -> Bool {
@@ -58,7 +57,8 @@ pub spec fn is_refused(archive: [u8]) -> Bool {
 }
 
 pub proof fn what_is_sealed_opens(contents: [u8]) {
-  claim not is_refused(seal(contents)) and open(seal(contents)) == contents
+  claim not is_refused(seal(contents))
+    and open(seal(contents)) == Opened { version: versions.latest, contents }
 }
 
 pub proof fn any_cut_is_refused(archive: [u8], size: Size) {

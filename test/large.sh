@@ -20,7 +20,7 @@ test "$((6 * $(wc -c < team.kpk)))" -lt "$baseline"
 
 # Some changes to the format show only at this size. See format.sh before you change the second sum.
 test "$(cksum < team)" = '4221080760 3000160' || { echo 'the generator has changed'; exit 1; }
-test "$(cksum < team.kpk)" = '2301314622 210631' || { echo 'the format has changed'; exit 1; }
+test "$(cksum < team.kpk)" = '586108807 210631' || { echo 'the format has changed'; exit 1; }
 
 { printf 'let a = '; repeated 100000 '(['; repeated 100000 '])'; echo ';'; } > deep
 round_trip deep
