@@ -48,6 +48,16 @@ test "a damaged archive is refused, and nothing is written" with scenarios {
   })
 }
 
+test "an archive that's cut down to nothing isn't said to fit" with scenarios {
+  with_tool(() => {
+    write_file("entry", [])
+    expect run_command("report entry --limit 1024") == CommandResult {
+      exit_code: 1,
+      stderr: "entry: this archive is truncated: it's shorter than its header says\n",
+    }
+  })
+}
+
 test "a command that can't run exits with 2" with scenarios {
   with_tool(() => {
     expect run_command("pack missing out")
