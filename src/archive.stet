@@ -37,8 +37,10 @@ fn unpacks_to(archive: [u8], source: [u8]) -> Bool {
 
 pub fn unpack(archive: [u8]) -> Entry fails Damage {
   claim if container.is_refused(archive) { fails }
+  claim if container.is_cut_short(archive) { fails }
   claim if succeeds { result.archive == archive }
 
+  proof container.what_is_cut_short_is_refused(archive)
   (version, source_size, code) = unwrap(archive)
   Coded { source, bytes, ledger } = codec.decode(version, code, source_size) catch _ {
     fail :garbled

@@ -56,6 +56,13 @@ pub spec fn is_refused(archive: [u8]) -> Bool {
   false
 }
 
+// Whether this is the start of a sound archive, without its end.
+pub spec fn is_cut_short(bytes: [u8]) -> Bool {
+  any whole: List<u8> {
+    not is_refused(whole) and bytes.size < whole.size and bytes == whole[..bytes.size]
+  }
+}
+
 pub proof fn what_is_sealed_opens(contents: [u8]) {
   claim not is_refused(seal(contents))
     and open(seal(contents)) == Opened { version: versions.latest, contents }
@@ -70,6 +77,16 @@ pub proof fn any_cut_is_refused(archive: [u8], size: Size) {
     prove archive[..size][2..] == archive[2..][..size - 2]
     cut_keeps_varint_end(archive[2..], size - 2, 0)
     cut_keeps_varint_value(archive[2..], size - 2, leb128.end(archive[2..][..size - 2], 0))
+  }
+}
+
+pub proof fn what_is_cut_short_is_refused(bytes: [u8]) {
+  claim every whole: List<u8> {
+    if not is_refused(whole) and bytes.size < whole.size and bytes == whole[..bytes.size] {
+      is_refused(bytes)
+    }
+  } by {
+    if not is_refused(whole) and bytes.size < whole.size { any_cut_is_refused(whole, bytes.size) }
   }
 }
 

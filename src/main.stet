@@ -138,6 +138,11 @@ fn run(command: Command) -> Exit {
     every judge(_, _) returned judged { result == judged.1 }
   }
 
+  // No command that takes an archive accepts one that's cut short.
+  claim if succeeds and command is not :pack(_, _, _) {
+    every io.read(_, _) returned bytes { not container.is_cut_short(bytes) }
+  }
+
   match command {
     :pack(input, output, contest) => {
       entry = packed(input, read_input(input, output))

@@ -58,6 +58,29 @@ test "an archive that's cut down to nothing isn't said to fit" with scenarios {
   })
 }
 
+// `report` goes by the first byte to tell an archive from a source, so each of those is tried.
+test "both commands that take an archive refuse every cut and a change to any byte" with scenarios {
+  set_time_limit(120s)
+  whole = archive.pack(team).archive
+  var damaged = List<List<u8>>()
+  for at in 0..whole.size {
+    damaged.push(copy whole[..at])
+    for change in 1..=if at == 0 { 255 } else { 3 } {
+      damaged.push(whole[..at] + [whole[at] ^ u8(change)] + whole[at + 1..])
+    }
+  }
+
+  with_tool(
+    () => for bytes in damaged {
+      write_file("entry", bytes)
+      for command in ["unpack entry", "report entry --limit 1024"] {
+        refusal = run_command(command)
+        expect refusal.exit_code == 1 and refusal.stdout == ""
+      }
+    }
+  )
+}
+
 test "a command that can't run exits with 2" with scenarios {
   with_tool(() => {
     expect run_command("pack missing out")
