@@ -22,6 +22,7 @@
 
 ## Other rules
 - An output file that already exists is replaced without asking.
+- `report` refuses an empty file as a truncated archive. `pack` takes it as an empty source.
 - Comments and strings may hold any bytes, valid UTF-8 or not. Names are ASCII letters, digits and `_`.
   A byte-order mark is allowed at the start of a file, and is kept.
 - A string ends on its own line, and `\` escapes the next byte. `/* */` comments don't nest.

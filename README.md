@@ -103,7 +103,8 @@ Proved:
   string or number that it complains of. An unexpected token is named rightly, and the refusal begins
   with the file and that place. That it's the *first* token that can't fit is only tested, against a
   second parser with no lookahead.
-- An archive that's cut short anywhere, or has any one byte changed, is refused.
+- An archive that's cut short anywhere, or has any one byte changed, is refused. If it's the first byte
+  that's changed, `report` takes the file for a source, and it's only tested that this won't parse.
 - `pack` saves only the archive that it made from its input, and `unpack` writes only the source that it
   got from its input. Each writes only to the output that was named, and only after finding that it isn't
   the input. No command changes a file in any other way. The proof follows `unpack`'s bytes to standard

@@ -25,7 +25,12 @@ pub table Damage  | message: Str {
 
 pub data Opened { version: Version, contents: [u8] }
 
-pub fn has_mark(bytes: [u8]) -> Bool { bytes.first() == mark }
+// An empty file may be an archive that has lost all its bytes.
+pub fn could_be_archive(bytes: [u8]) -> Bool {
+  claim if is_cut_short(bytes) { result }
+
+  bytes.is_empty() or bytes[0] == mark
+}
 
 pub fn seal(contents: [u8]) -> List<u8> {
   var archive: List<u8> = [mark, versions.latest.byte]
@@ -39,7 +44,7 @@ pub fn open(archive: [u8]) -> Opened fails Damage {
   claim never panics
 
   if archive.is_empty() { fail :truncated }
-  if not has_mark(archive) { fail :not_an_archive }
+  if archive[0] != mark { fail :not_an_archive }
   version = Version.from_byte(archive.get(1) else fail :truncated) else fail :unknown_version
 
   var start = 2

@@ -158,7 +158,12 @@ fn run(command: Command) -> Exit {
     }
     :report(input, contest) => {
       bytes = read_input(input, none)
-      entry = if container.has_mark(bytes) { unpacked(input, bytes) } else { packed(input, bytes) }
+      entry = if container.could_be_archive(bytes) {
+        unpacked(input, bytes)
+      } else {
+        packed(input, bytes)
+      }
+
       (text, exit) = judge(entry, contest)
       Console.print(text)
       exit

@@ -55,6 +55,10 @@ test "an archive that's cut down to nothing isn't said to fit" with scenarios {
       exit_code: 1,
       stderr: "entry: this archive is truncated: it's shorter than its header says\n",
     }
+
+    // `pack` is only ever given a source.
+    expect run_command("pack entry empty").exit_code == 0
+    expect run_command("unpack empty") == CommandResult {}
   })
 }
 
