@@ -37,5 +37,13 @@ ln -s team.kick link
 expect_exit 2 "$PROGRAM" pack team.kick link
 expect_text err 'would replace the input'
 
+# Output that can't be written is trouble with a file, whatever the command would have said.
+if [ -w /dev/full ]; then
+  for command in 'report entry --limit 1024' 'report entry --limit 1' 'unpack entry' generate; do
+    expect_exit 2 sh -c "\"\$PROGRAM\" $command > /dev/full"
+    expect_text err 'the disk is full'
+  done
+fi
+
 expect_exit 0 "$PROGRAM" --help
 expect_text out usage
