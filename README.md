@@ -109,7 +109,7 @@ Proved:
   got from its input. Each writes only to the output that was named, and only after finding that it isn't
   the input. No command changes a file in any other way. The proof follows `unpack`'s bytes to standard
   output, but for a file it stops at `write_source` in src/main.stet, which is tested.
-- `pack` and `unpack` exit with 0 or 3 only once their output is written. `pack` and `report` choose 3
+- Each command exits with 0 or 3 only once its output is written. `pack` and `report` choose 3
   exactly when the archive is over the limit. A command exits with 1 exactly when its input is refused,
   and with 2 only for a wrong command line or trouble with a file.
 - The report ends by saying that there are bytes to spare exactly when the archive is within a limit, and

@@ -132,7 +132,11 @@ fn judge(entry: Entry, contest: Contest) -> (Text, Exit) {
 fn run(command: Command) -> Exit {
   // The only report that's printed is the one that goes with the exit code.
   claim before io.print_error(text) { last judge returned (judged, _) and text == judged }
-  claim before Console.print(text) { last judge returned (judged, _) and text == judged }
+  claim before io.write_stdout(bytes) {
+    command is :generate(_) or (last judge returned (judged, _) and bytes == "{judged}\n".bytes)
+  }
+
+  claim Console.print never called  // It can't say that its output was lost.
   claim judge.calls.size <= 1
   claim if succeeds {
     every judge(_, _) returned judged { result == judged.1 }
@@ -165,7 +169,7 @@ fn run(command: Command) -> Exit {
       }
 
       (text, exit) = judge(entry, contest)
-      Console.print(text)
+      io.write_stdout("{text}\n")
       exit
     }
     :generate(options) => {
@@ -187,9 +191,10 @@ fn main() -> u8 {
         :unpack(_, _) => result == 0 and write_source returned _
         :report(input, contest) => any judge(entry, _) returned _ {
           result == code_for(entry.archive, contest)
+            and io.write_stdout returned _
             and (was_read(input, entry.archive) or is_archive_of(input, entry.archive))
         }
-        :generate(_) => result == 0
+        :generate(_) => result == 0 and io.write_stdout returned _
       }
     }
 
