@@ -5,6 +5,18 @@
   passes `--limit BYTES`, and it's compared with the whole archive, header and checksum included.
 - **Should an entry that's over the limit still be written?** It is, so that the entrant can keep
   working with it, but the command says so and exits with 3.
+- **Should `pack` refuse to replace a file that isn't an archive?** It replaces any output without asking,
+  so `pack *.kick` in a folder with two sources overwrites the second with the first one's archive. It
+  could refuse unless given an option such as `--force`.
+- **Will anyone open archives from people they don't trust?** Unpacking stops only at the size that the
+  archive declares, and a valid archive of 360 bytes can hold 300 MB, all of which `unpack` and `report`
+  keep in memory. A judge would want a limit on that size, but the spec gives none.
+- **Should a command check where its standard output goes?** It checks only an output that's named, so
+  `unpack entry.kpk >> entry.kpk` or `report team.kick >> team.kick` spoils the input. Checking would mean
+  letting the program look at more than the files on its command line.
+- **Does a source of gigabytes have to pack?** There's no check on size. 20 MB takes 285 MB of memory, and
+  the models count decisions in 32 bits, so a source of a gigabyte or more could crash, with nothing
+  written. It could be refused above a size of the owner's choosing.
 
 ## Rules that must always hold
 1. Unpacking gives me back my file exactly, with every comment and blank line, even where names are
@@ -14,14 +26,14 @@
 4. I'm told that my entry fits only if the archive really is within the limit, and the report accounts
    for every one of its bytes.
 5. A refused source or archive leaves my files as they were, an output is saved whole or not at all, and
-   no command overwrites its own input.
+   no command takes its own input as its output file.
 6. A generated team packs clearly smaller than coding by byte frequencies would make it, and a few
    megabytes take seconds.
 7. An archive that I packed with an earlier build still opens.
 8. The end of a long source packs about as well as its start, even if it's hard to predict.
 
 ## Other rules
-- An output file that already exists is replaced without asking.
+- `unpack` can write to a named pipe. `pack` refuses one with exit code 2, but takes /dev/stdout.
 - `report` refuses an empty file as a truncated archive. `pack` takes it as an empty source.
 - Comments and strings may hold any bytes, valid UTF-8 or not. Names are ASCII letters, digits and `_`.
   A byte-order mark is allowed at the start of a file, and is kept.
@@ -32,5 +44,4 @@
 - The size by byte frequencies is that of an ideal code, with nothing added for its table.
 - `pack` writes version 2 of the format. Version 1 still opens, and any other is refused. The grammar, the
   models and the primer are all part of the format.
-- There's no limit on a source's size or nesting. Unpacking stops at the size that the archive declares,
-  which for repetitive source can be thousands of times the archive's own.
+- There's no limit on nesting.

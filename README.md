@@ -63,7 +63,8 @@ The whole grammar is at the top of src/grammar.stet, and examples/harbour.kick i
 | Spacing | The tokens on each side, open brackets, columns and the file's habits | spacing |
 
 The predictions are mixed in channel.stet. All the models first learn from src/primer.kick, a sample team
-that's built in, so a short entry doesn't start from nothing. container.stet describes the archive.
+that's built in, so a short entry doesn't start from nothing. container.stet describes the archive,
+and versions.stet the versions of its format.
 
 | Source | Bytes | Byte frequencies | bzip2 -9 | kickpack | Pack | Unpack |
 |-|-:|-:|-:|-:|-:|-:|
@@ -73,7 +74,7 @@ that's built in, so a short entry doesn't start from nothing. container.stet des
 
 The times are on one core of a shared Xeon, and the largest took 120 MB. The example and the generator
 have the same author as the primer, and generated teams are repetitive, so expect other people's code to
-pack less tightly.
+pack less tightly. Source that's hard to predict is slower too: 2 MB of names in random order takes 25 s.
 
 ## What's proved, and what isn't
 
@@ -107,11 +108,12 @@ Proved:
   that's changed, `report` takes the file for a source, and it's only tested that this won't parse.
 - `pack` saves only the archive that it made from its input, and `unpack` writes only the source that it
   got from its input. Each writes only to the output that was named, and only after finding that it isn't
-  the input. No command changes a file in any other way. The proof follows `unpack`'s bytes to standard
-  output, but for a file it stops at `write_source` in src/main.stet, which is tested.
-- Each command exits with 0 or 3 only once its output is written. `pack` and `report` choose 3
-  exactly when the archive is over the limit. A command exits with 1 exactly when its input is refused,
-  and with 2 only for a wrong command line or trouble with a file.
+  the input. No command changes a file in any other way, but none checks where its standard output has
+  been sent. The proof follows `unpack`'s bytes to standard output, but for a file it stops at
+  `write_source` in src/main.stet, which is tested.
+- Each command exits with 0 or 3 only once its output is written, which for `pack` is the archive and not
+  the report. `pack` and `report` choose 3 exactly when the archive is over the limit. A command exits
+  with 1 exactly when its input is refused, and with 2 only for a wrong command line or trouble with a file.
 - The report ends by saying that there are bytes to spare exactly when the archive is within a limit, and
   the packed sizes of its parts add up to the archive's size. How they're split and printed is only tested.
 
