@@ -85,6 +85,23 @@ test "both commands that take an archive refuse every cut and a change to any by
   )
 }
 
+test "a slip on the command line destroys nothing" with scenarios {
+  with_tool(() => {
+    write_file("edited.kick", "{team}// A whole evening's work.\n")
+    write_file("entry", archive.pack(team).archive)
+    write_file("second", archive.pack("").archive)
+    for (command, output) in [
+      ("pack team.kick", "edited.kick"),
+      ("unpack entry", "second"),
+      ("unpack entry", "edited.kick"),
+    ] {
+      before = read_file_bytes(output)
+      expect run_command("{command} {output}").exit_code == 2
+      expect read_file_bytes(output) == before
+    }
+  })
+}
+
 test "a command that can't run exits with 2" with scenarios {
   with_tool(() => {
     expect run_command("pack missing out")
