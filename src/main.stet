@@ -9,15 +9,35 @@ import ./report
 
 // All that `pack` saves is the archive of its input, in the file that was named for that.
 claim before io.save(path, bytes) {
-  any cli.read<Command>(_, _, _, _, _) returned :pack(input, output, _) {
+  any cli.read<Command>(_, _, _, _, _) returned :pack(input, output, _, _) {
     path == output.path() and spares(input, output) and is_archive_of(input, bytes)
   }
 }
 
 // All that `unpack` writes is the source that its input holds, where it was asked to.
 claim before write_source(destination, bytes) {
-  any cli.read<Command>(_, _, _, _, _) returned :unpack(input, output) {
+  any cli.read<Command>(_, _, _, _, _) returned :unpack(input, output, _) {
     destination == output and spares(input, output) and is_source_in(input, bytes)
+  }
+}
+
+// Unless it's forced to, `pack` replaces nothing but an archive.
+claim before io.save(_, _) {
+  any cli.read<Command>(_, _, _, _, _) returned :pack(_, output, _, saving) {
+    saving.force or has_nothing_to_lose(output) or every contents: List<u8> {
+      if io.holds(output.path().display(), contents) { contents.is_empty() or contents[0] == 0xfb }
+    }
+  }
+}
+
+// Unless it's forced to, `unpack` never changes what a file holds.
+claim before write_source(destination, bytes) {
+  any cli.read<Command>(_, _, _, _, _) returned :unpack(_, _, saving) {
+    if destination is some(output) {
+      saving.force or has_nothing_to_lose(output) or every contents: List<u8> {
+        if io.holds(output.path().display(), contents) { contents.is_empty() or contents == bytes }
+      }
+    }
   }
 }
 
@@ -32,6 +52,14 @@ spec fn spares(input: cli.File, output: cli.File?) -> Bool {
   } else {
     true
   }
+}
+
+// Whether it's a standard stream, or was last seen to be missing, empty or not an ordinary file.
+spec fn has_nothing_to_lose(output: cli.File) -> Bool {
+  output.text() is "/dev/stdout" | "/dev/stderr" | "/dev/fd/1" | "/dev/fd/2"
+    or (last io.stat(path) returned found
+      and path == output.path()
+      and if found is some(stat) { stat.kind != :file or stat.size == 0 })
 }
 
 spec fn was_read(input: cli.File, bytes: [u8]) -> Bool {
@@ -60,13 +88,17 @@ spec fn code_for(archive: [u8], contest: Contest) -> u8 {
 
 // Packs programs in Kick, the robot-football language, and keeps every comment.
 type Command =
-  | pack(source: cli.File, archive: cli.File, Contest)  // pack a source, and report on it
-  | unpack(archive: cli.File, source: cli.File?)  // restore a source, or print it
+  | pack(source: cli.File, archive: cli.File, Contest, Saving)  // pack a source, and report on it
+  | unpack(archive: cli.File, source: cli.File?, Saving)  // restore a source, or print it
   | report(file: cli.File, Contest)  // say where the bytes of a source or an archive go
   | generate(Generate)  // print a made-up team
 
 data Contest {
   limit: Size?,  // the largest archive that the contest accepts
+}
+
+data Saving {
+  force: Bool,  // replace the output, whatever it holds
 }
 
 data Generate {
@@ -76,6 +108,7 @@ data Generate {
 
 Command is cli.Cli
 Contest is cli.Cli { limit as "--limit BYTES" }
+Saving is cli.Cli
 Generate is cli.Cli { size as "--size BYTES" }
 
 table Exit   | code: u8 {
@@ -143,19 +176,19 @@ fn run(command: Command) -> Exit {
   }
 
   // No command that takes an archive accepts one that's cut short.
-  claim if succeeds and command is not :pack(_, _, _) {
+  claim if succeeds and command is not :pack(_, _, _, _) {
     every io.read(_, _) returned bytes { not container.is_cut_short(bytes) }
   }
 
   match command {
-    :pack(input, output, contest) => {
+    :pack(input, output, contest, _) => {
       entry = packed(input, read_input(input, output))
       io.save(output.path(), entry.archive)
       (text, exit) = judge(entry, contest)
       io.print_error(text)  // The archive may be going to standard output.
       exit
     }
-    :unpack(input, output) => {
+    :unpack(input, output, _) => {
       entry = unpacked(input, read_input(input, output))
       write_source(output, entry.source)
       :done
@@ -185,10 +218,10 @@ fn main() -> u8 {
     or cli.read<Command> failed _
     or any cli.read<Command>(_, _, _, _, _) returned command {
       match command {
-        :pack(_, _, contest) => any io.save(_, saved) returned _ {
+        :pack(_, _, contest, _) => any io.save(_, saved) returned _ {
           result == code_for(saved, contest)
         }
-        :unpack(_, _) => result == 0 and write_source returned _
+        :unpack(_, _, _) => result == 0 and write_source returned _
         :report(input, contest) => any judge(entry, _) returned _ {
           result == code_for(entry.archive, contest)
             and io.write_stdout returned _
