@@ -5,9 +5,6 @@
   passes `--limit BYTES`, and it's compared with the whole archive, header and checksum included.
 - **Should an entry that's over the limit still be written?** It is, so that the entrant can keep
   working with it, but the command says so and exits with 3.
-- **Should `pack` refuse to replace a file that isn't an archive?** It replaces any output without asking,
-  so `pack *.kick` in a folder with two sources overwrites the second with the first one's archive. It
-  could refuse unless given an option such as `--force`.
 - **Will anyone open archives from people they don't trust?** Unpacking stops only at the size that the
   archive declares, and a valid archive of 360 bytes can hold 300 MB, all of which `unpack` and `report`
   keep in memory. A judge would want a limit on that size, but the spec gives none.
@@ -31,8 +28,13 @@
    megabytes take seconds.
 7. An archive that I packed with an earlier build still opens.
 8. The end of a long source packs about as well as its start, even if it's hard to predict.
+9. Without `--force`, `pack` never replaces a file that holds anything but an archive, and `unpack` never
+   changes what an existing, non-empty file holds.
 
 ## Other rules
+- An output named /dev/stdout, /dev/stderr, /dev/fd/1 or /dev/fd/2 is that stream, and needs no `--force`
+  even if it has been sent to a file. Any other name for that file is checked as usual.
+- An empty output is replaced even if it can't be read.
 - `unpack` can write to a named pipe. `pack` refuses one with exit code 2, but takes /dev/stdout.
 - `report` refuses an empty file as a truncated archive. `pack` takes it as an empty source.
 - Comments and strings may hold any bytes, valid UTF-8 or not. Names are ASCII letters, digits and `_`.

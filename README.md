@@ -29,8 +29,12 @@ bytes.
 |-|-|
 | 0 | Done, and within the limit if there is one |
 | 1 | The source won't parse, as in ``bad.kick:2:11: expected `)`, but found `;` ``, or the archive is refused |
-| 2 | The command line is wrong, or a file can't be read or written |
+| 2 | The command line is wrong, a file can't be read or written, or the output needs `--force` |
 | 3 | The entry is over the limit. `pack` still writes it |
+
+If the output is an ordinary file that isn't empty, or a link to one, `pack` replaces it only if it begins
+with an archive's first byte, and `unpack` only if it already holds exactly the source. `--force` replaces
+any file but the input.
 
 ## The language, Kick
 
@@ -111,9 +115,14 @@ Proved:
   the input. No command changes a file in any other way, but none checks where its standard output has
   been sent. The proof follows `unpack`'s bytes to standard output, but for a file it stops at
   `write_source` in src/main.stet, which is tested.
+- Without `--force`, `pack` saves only over a file that it found to be empty or to begin with an archive's
+  first byte, and `unpack` only over one that it found to be empty or to hold the same source. They look
+  just before they write, but take no lock, so another program's save in that instant can be lost. That
+  they do replace such a file is only tested.
 - Each command exits with 0 or 3 only once its output is written, which for `pack` is the archive and not
   the report. `pack` and `report` choose 3 exactly when the archive is over the limit. A command exits
-  with 1 exactly when its input is refused, and with 2 only for a wrong command line or trouble with a file.
+  with 1 exactly when its input is refused, and with 2 only for a wrong command line, for trouble with a
+  file, or to keep an output. It keeps one only without `--force`, and once it has accepted the input.
 - The report ends by saying that there are bytes to spare exactly when the archive is within a limit, and
   the packed sizes of its parts add up to the archive's size. How they're split and printed is only tested.
 

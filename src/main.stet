@@ -44,7 +44,16 @@ claim before write_source(destination, bytes) {
 // Nothing is written in any other way, or for a source or an archive that's refused.
 claim before io.save_or_print(_, _) { archive.unpack returned _ }
 claim never uses io.save_or_print except [write_source]
-claim never uses files except [io.read, io.is_same_file, io.save, io.save_or_print]
+
+claim never uses files except [
+  io.read,
+  io.is_same_file,
+  io.stat,
+  io.reader,
+  io.Reader.fill,
+  io.save,
+  io.save_or_print,
+]
 
 spec fn spares(input: cli.File, output: cli.File?) -> Bool {
   if output is some(file) {
@@ -80,6 +89,19 @@ spec fn has_io_failed() -> Bool {
     or io.save failed _
     or write_source failed _
     or io.write_stdout failed _
+}
+
+// An output is kept only without `--force`, and only once the input has been accepted.
+spec fn has_kept_output() -> Bool {
+  any cli.read<Command>(_, _, _, _, _) returned command {
+    match command {
+      :pack(_, _, _, saving) =>
+        not saving.force and archive.pack returned _ and check_replaces_archive failed _
+      :unpack(_, _, saving) =>
+        not saving.force and archive.unpack returned _ and check_changes_nothing failed _
+      else => false
+    }
+  }
 }
 
 spec fn code_for(archive: [u8], contest: Contest) -> u8 {
@@ -122,6 +144,9 @@ table Exit   | code: u8 {
 data Refusal { message: Text }
 data OutputIsInput {}
 
+// An output that only `--force` would replace, and why.
+data OutputKept { reason: Text }
+
 fn read_input(input: cli.File, output: cli.File?) -> List<u8> {
   if output is some(file) and io.is_same_file(input.path(), file.path()) { fail OutputIsInput {} }
   io.read(input.path())
@@ -139,6 +164,37 @@ fn packed(file: cli.File, source: [u8]) -> Entry {
 
 fn unpacked(file: cli.File, bytes: [u8]) -> Entry {
   archive.unpack(bytes) catch damage { fail Refusal { message: "{file.text()}: {damage.message}" } }
+}
+
+// These names look like ordinary files if the stream has been sent to one, but a write to them
+// replaces nothing.
+const standard_streams = ["/dev/stdout", "/dev/stderr", "/dev/fd/1", "/dev/fd/2"]
+
+// Returns the start of what would be lost by writing to `output`, up to `count` bytes.
+fn bytes_at_risk(output: cli.File, count: Size) -> List<u8> {
+  if standard_streams.has(output.text()) { return [] }
+  {
+    stat = io.stat(output.path()) else return []
+    if stat.kind != :file or stat.size == 0 { return [] }
+    var reader = io.reader(output.path())
+    _ = reader.fill(count)
+    copy reader.buffered().first_items(count)
+  } catch error {
+    fail OutputKept { reason: "{error.unquoted()}, so it can't be checked" }
+  }
+}
+
+fn check_replaces_archive(output: cli.File) {
+  if not container.could_be_archive(bytes_at_risk(output, 1)) {
+    fail OutputKept { reason: "{output.text()} isn't an archive" }
+  }
+}
+
+fn check_changes_nothing(output: cli.File, source: [u8]) {
+  at_risk = bytes_at_risk(output, source.size + 1)
+  if not at_risk.is_empty() and at_risk != source {
+    fail OutputKept { reason: "{output.text()} differs from the source in the archive" }
+  }
 }
 
 fn write_source(output: cli.File?, source: [u8]) {
@@ -181,15 +237,17 @@ fn run(command: Command) -> Exit {
   }
 
   match command {
-    :pack(input, output, contest, _) => {
+    :pack(input, output, contest, saving) => {
       entry = packed(input, read_input(input, output))
+      if not saving.force { check_replaces_archive(output) }
       io.save(output.path(), entry.archive)
       (text, exit) = judge(entry, contest)
       io.print_error(text)  // The archive may be going to standard output.
       exit
     }
-    :unpack(input, output, _) => {
+    :unpack(input, output, saving) => {
       entry = unpacked(input, read_input(input, output))
+      if not saving.force and output is some(file) { check_changes_nothing(file, entry.source) }
       write_source(output, entry.source)
       :done
     }
@@ -235,11 +293,12 @@ fn main() -> u8 {
   claim cli.read<Command> failed _
     or (result == 1) == (archive.pack failed _ or archive.unpack failed _)
 
-  // It exits with 2 only for a wrong command line, or for trouble with a file.
+  // It exits with 2 only for a wrong command line, for trouble with a file, or to keep an output.
   claim result != 2
     or cli.read<Command> failed _
     or io.is_same_file returned true
     or has_io_failed()
+    or has_kept_output()
 
   command = cli.read<Command>("kickpack") catch e { return cli.report(e) }
   exit = run(command) catch failure {
@@ -247,6 +306,10 @@ fn main() -> u8 {
       Refusal(refusal) => io.report(Exit.refused.code, system.unquoted_line(refusal.message))
       OutputIsInput(_) =>
         io.report(Exit.cannot_run.code, "kickpack: the output would replace the input")
+      OutputKept(kept) => io.report(
+        Exit.cannot_run.code,
+        "kickpack: {system.unquoted_line(kept.reason)}; give --force to replace it",
+      )
       io.Error(error) => io.report(Exit.cannot_run.code, "kickpack: {error}")
     }
   }

@@ -1,4 +1,5 @@
 // These tests run the real main on a simulated machine.
+import file_details
 import server/scenarios {
   CommandResult, check_all_or_nothing, read_file, read_file_bytes, run_command, write_file,
 }
@@ -14,8 +15,9 @@ test "a source is packed, and unpacked to a file or to standard output" with sce
   with_tool(() => {
     expect run_command("pack team.kick entry").exit_code == 0
     expect run_command("unpack entry") == CommandResult { stdout: team }
-    expect run_command("unpack entry old") == CommandResult {}
-    expect read_file("old") == team
+    expect run_command("unpack entry new") == CommandResult {}
+    expect run_command("unpack entry old --force") == CommandResult {}
+    expect read_file("new") == team and read_file("old") == team
   })
 }
 
@@ -102,11 +104,73 @@ test "a slip on the command line destroys nothing" with scenarios {
   })
 }
 
+// Runs a command on an output that holds `before`, with and without `--force`.
+fn check_replacing(command: Str, before: [u8], after: [u8], refusal: Str?) {
+  write_file("out", before)
+  outcome = run_command("{command} out")
+  if refusal is some(reason) {
+    message = "kickpack: out {reason}; give --force to replace it\n"
+    expect outcome == CommandResult { exit_code: 2, stderr: message }
+    expect read_file_bytes("out") == before
+    expect run_command("{command} out --force").exit_code == 0
+  } else {
+    expect outcome.exit_code == 0
+  }
+
+  expect read_file_bytes("out") == after
+}
+
+test "pack replaces only an empty file or an archive, sound or not, unless it's forced"
+    with scenarios {
+  entry = archive.pack(team).archive
+  with_tool(() => {
+    for before in [[], [0xfb], entry + [0], archive.pack("").archive] {
+      check_replacing("pack team.kick", before, entry, none)
+    }
+
+    for before in [copy team.bytes, [0], [0xfa], ['\n'] + entry] {
+      check_replacing("pack team.kick", before, entry, "isn't an archive")
+    }
+  })
+}
+
+test "unpack replaces only an empty file or the same source, unless it's forced" with scenarios {
+  source = each(team, "")
+  entry = archive.pack(source).archive
+  with_tool(() => {
+    write_file("entry", entry)
+    for before in ["", source] { check_replacing("unpack entry", before, source, none) }
+    for before in [source + "\n", team[..team.size - 1], team.replace("1.0", "0.9")] {
+      check_replacing("unpack entry", before, source, "differs from the source in the archive")
+    }
+  })
+}
+
+test "an output that can't be read is kept, unless it's empty or the command is forced"
+    with scenarios {
+  entry = archive.pack(team).archive
+  (command, contents) = each(("pack team.kick", entry), ("unpack entry", copy team.bytes))
+  with_tool(() => {
+    write_file("entry", entry)
+    write_file("out", contents)
+    write_file("empty", [])
+    for path in ["out", "empty"] { file_details.chmod("./{path}", 0o200) }
+    expect run_command("{command} out") == CommandResult {
+      exit_code: 2,
+      stderr: "kickpack: out: access is denied, so it can't be checked; give --force to replace it\n",
+    }
+
+    expect run_command("{command} out --force").exit_code == 0
+    expect run_command("{command} empty").exit_code == 0
+  })
+}
+
 test "a command that can't run exits with 2" with scenarios {
   with_tool(() => {
     expect run_command("pack missing out")
       == CommandResult { exit_code: 2, stderr: "kickpack: \"missing\": no such file or folder\n" }
-    expect run_command(each("pack team.kick ./team.kick", "unpack team.kick team.kick"))
+    onto_input = each("pack team.kick ./team.kick", "unpack team.kick team.kick")
+    expect run_command(onto_input + each("", " --force"))
       == CommandResult { exit_code: 2, stderr: "kickpack: the output would replace the input\n" }
     expect read_file("team.kick") == team
     expect run_command("pack team.kick").exit_code == 2
@@ -115,7 +179,10 @@ test "a command that can't run exits with 2" with scenarios {
 
 test "whatever fails, the output is the old file or the new one" with scenarios {
   set_time_limit(120s)
-  with_tool(() => check_all_or_nothing("pack team.kick old"))
+  with_tool(() => {
+    write_file("entry", archive.pack("").archive)
+    check_all_or_nothing("pack team.kick entry")
+  })
 }
 
 test "generate prints the team for a seed" with scenarios {
@@ -147,6 +214,6 @@ test "whatever fails, an unpacked file is the old one or the new one" with scena
   set_time_limit(120s)
   with_tool(() => {
     write_file("entry", archive.pack(team).archive)
-    check_all_or_nothing("unpack entry old")
+    check_all_or_nothing("unpack entry old --force")
   })
 }

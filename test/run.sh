@@ -37,6 +37,49 @@ ln -s team.kick link
 expect_exit 2 "$PROGRAM" pack team.kick link
 expect_text err 'would replace the input'
 
+# A link is judged by the file that it leads to.
+echo 'let a = 1;' > other.kick
+ln -s other.kick other_link
+for command in 'pack team.kick' 'unpack entry'; do
+  expect_exit 2 "$PROGRAM" $command other_link
+  expect_text err other_link
+  expect_text err --force
+  test "$(cat other.kick)" = 'let a = 1;'
+done
+
+# Devices and pipes aren't checked, and nor is a standard stream that has been sent to a file.
+expect_exit 0 "$PROGRAM" pack team.kick /dev/null
+mkfifo pipe
+expect_exit 2 timeout 20 "$PROGRAM" pack team.kick pipe
+timeout 20 cat pipe > piped &
+expect_exit 0 timeout 20 "$PROGRAM" unpack entry pipe
+wait $!
+cmp piped team.kick
+
+echo 'earlier' > log
+"$PROGRAM" pack team.kick /dev/stdout >> log 2> err
+"$PROGRAM" pack team.kick /dev/fd/1 >> log 2> err
+"$PROGRAM" unpack entry /dev/stdout >> log
+"$PROGRAM" unpack entry /dev/stderr 2>> log
+"$PROGRAM" unpack entry /dev/fd/2 2>> log
+echo 'earlier' | cat - entry entry team.kick team.kick team.kick | cmp - log
+
+# Any other descriptor's file would be replaced, so it's checked.
+expect_exit 2 "$PROGRAM" pack team.kick /dev/fd/3 3>> other.kick
+test "$(cat other.kick)" = 'let a = 1;'
+expect_exit 0 "$PROGRAM" unpack entry /dev/fd/3 3> fresh
+cmp fresh team.kick
+
+# A file that's saved while the command is at work is kept too. The pipe holds the command up.
+for pair in 'pack team.kick' 'unpack entry'; do
+  set -- $pair
+  rm -f late
+  timeout 20 sh -c "{ echo 'new work' > late; cat $2; } > pipe" &
+  expect_exit 2 timeout 20 "$PROGRAM" "$1" pipe late
+  wait $!
+  test "$(cat late)" = 'new work'
+done
+
 # Output that can't be written is trouble with a file, whatever the command would have said.
 if [ -w /dev/full ]; then
   for command in 'report entry --limit 1024' 'report entry --limit 1' 'unpack entry' generate; do
