@@ -80,6 +80,12 @@ for pair in 'pack team.kick' 'unpack entry'; do
   test "$(cat late)" = 'new work'
 done
 
+# An earlier build packed 20,000,001 bytes into this small archive.
+oversized=$(dirname "$0")/archives/oversized.kpk
+expect_exit 1 "$PROGRAM" report "$oversized"
+expect_exit 1 "$PROGRAM" unpack "$oversized" huge.kick
+test ! -e huge.kick
+
 # Output that can't be written is trouble with a file, whatever the command would have said.
 if [ -w /dev/full ]; then
   for command in 'report entry --limit 1024' 'report entry --limit 1' 'unpack entry' generate; do
