@@ -57,7 +57,7 @@ fn run(take coder: Coder, version: Version, source_size: Size, actual: read Tree
 // An entry is too short to teach the models much, so both sides start by learning from a sample
 // team.
 // The sample is part of the format: changing a byte of it makes existing archives unreadable.
-const primer: [u8] = embed "primer.kick"
+pub const primer: [u8] = embed "primer.kick"
 
 fn primed(counters: Size, version: Version) -> Codec {
   var codec = Codec {

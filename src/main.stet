@@ -3,27 +3,29 @@ import cli
 import io
 import system
 import ./archive { Entry }
+import ./codec
 import ./container
 import ./generator
+import ./parser
 import ./report
 
 // All that `pack` saves is the archive of its input, in the file that was named for that.
 claim before io.save(path, bytes) {
-  any cli.read<Command>(_, _, _, _, _) returned :pack(input, output, _, _) {
+  any cli.read<Command>(_, _, _, _, _) returned :pack(input, output, _, _, _) {
     path == output.path() and spares(input, output) and is_archive_of(input, bytes)
   }
 }
 
 // All that `unpack` writes is the source that its input holds, where it was asked to.
 claim before write_source(destination, bytes) {
-  any cli.read<Command>(_, _, _, _, _) returned :unpack(input, output, _) {
+  any cli.read<Command>(_, _, _, _, _) returned :unpack(input, output, _, _) {
     destination == output and spares(input, output) and is_source_in(input, bytes)
   }
 }
 
 // Unless it's forced to, `pack` replaces nothing but an archive.
 claim before io.save(_, _) {
-  any cli.read<Command>(_, _, _, _, _) returned :pack(_, output, _, saving) {
+  any cli.read<Command>(_, _, _, _, _) returned :pack(_, output, _, saving, _) {
     saving.force or has_nothing_to_lose(output) or every contents: List<u8> {
       if io.holds(output.path().display(), contents) { contents.is_empty() or contents[0] == 0xfb }
     }
@@ -32,7 +34,7 @@ claim before io.save(_, _) {
 
 // Unless it's forced to, `unpack` never changes what a file holds.
 claim before write_source(destination, bytes) {
-  any cli.read<Command>(_, _, _, _, _) returned :unpack(_, _, saving) {
+  any cli.read<Command>(_, _, _, _, _) returned :unpack(_, _, saving, _) {
     if destination is some(output) {
       saving.force or has_nothing_to_lose(output) or every contents: List<u8> {
         if io.holds(output.path().display(), contents) { contents.is_empty() or contents == bytes }
@@ -40,6 +42,11 @@ claim before write_source(destination, bytes) {
     }
   }
 }
+
+// No source that's larger than `--max-source` is parsed, decoded or written.
+claim before parser.parse(source) { is_allowed(source.size) or source == codec.primer }
+claim before codec.decode(_, _, source_size) { is_allowed(source_size) }
+claim before write_source(_, source) { is_allowed(source.size) }
 
 // Nothing is written in any other way, or for a source or an archive that's refused.
 claim before io.save_or_print(_, _) { archive.unpack returned _ }
@@ -71,6 +78,16 @@ spec fn has_nothing_to_lose(output: cli.File) -> Bool {
       and if found is some(stat) { stat.kind != :file or stat.size == 0 })
 }
 
+spec fn is_allowed(source_size: Int) -> Bool {
+  any cli.read<Command>(_, _, _, _, _) returned command {
+    match command {
+      :pack(_, _, _, _, bound) | :unpack(_, _, _, bound) | :report(_, _, bound) =>
+        source_size <= bound.max_source
+      :generate(_) => false
+    }
+  }
+}
+
 spec fn was_read(input: cli.File, bytes: [u8]) -> Bool {
   any io.read(path, _) returned contents { path == input.path() and contents == bytes }
 }
@@ -95,9 +112,9 @@ spec fn has_io_failed() -> Bool {
 spec fn has_kept_output() -> Bool {
   any cli.read<Command>(_, _, _, _, _) returned command {
     match command {
-      :pack(_, _, _, saving) =>
+      :pack(_, _, _, saving, _) =>
         not saving.force and archive.pack returned _ and check_replaces_archive failed _
-      :unpack(_, _, saving) =>
+      :unpack(_, _, saving, _) =>
         not saving.force and archive.unpack returned _ and check_changes_nothing failed _
       else => false
     }
@@ -110,9 +127,10 @@ spec fn code_for(archive: [u8], contest: Contest) -> u8 {
 
 // Packs programs in Kick, the robot-football language, and keeps every comment.
 type Command =
-  | pack(source: cli.File, archive: cli.File, Contest, Saving)  // pack a source, and report on it
-  | unpack(archive: cli.File, source: cli.File?, Saving)  // restore a source, or print it
-  | report(file: cli.File, Contest)  // say where the bytes of a source or an archive go
+  // pack a source, and report on it
+  | pack(source: cli.File, archive: cli.File, Contest, Saving, Bound)
+  | unpack(archive: cli.File, source: cli.File?, Saving, Bound)  // restore a source, or print it
+  | report(file: cli.File, Contest, Bound)  // say where the bytes of a source or an archive go
   | generate(Generate)  // print a made-up team
 
 data Contest {
@@ -123,6 +141,10 @@ data Saving {
   force: Bool,  // replace the output, whatever it holds
 }
 
+data Bound {
+  max_source: Size = 20_000_000,  // the largest source to accept
+}
+
 data Generate {
   seed: u64 = 1,        // which team to make
   size: Size = 10_000,  // make at least this many bytes
@@ -131,6 +153,7 @@ data Generate {
 Command is cli.Cli
 Contest is cli.Cli { limit as "--limit BYTES" }
 Saving is cli.Cli
+Bound is cli.Cli { max_source as "--max-source BYTES" }
 Generate is cli.Cli { size as "--size BYTES" }
 
 table Exit   | code: u8 {
@@ -232,12 +255,12 @@ fn run(command: Command) -> Exit {
   }
 
   // No command that takes an archive accepts one that's cut short.
-  claim if succeeds and command is not :pack(_, _, _, _) {
+  claim if succeeds and command is not :pack(_, _, _, _, _) {
     every io.read(_, _) returned bytes { not container.is_cut_short(bytes) }
   }
 
   match command {
-    :pack(input, output, contest, saving) => {
+    :pack(input, output, contest, saving, _) => {
       entry = packed(input, read_input(input, output))
       if not saving.force { check_replaces_archive(output) }
       io.save(output.path(), entry.archive)
@@ -245,13 +268,13 @@ fn run(command: Command) -> Exit {
       io.print_error(text)  // The archive may be going to standard output.
       exit
     }
-    :unpack(input, output, saving) => {
+    :unpack(input, output, saving, _) => {
       entry = unpacked(input, read_input(input, output))
       if not saving.force and output is some(file) { check_changes_nothing(file, entry.source) }
       write_source(output, entry.source)
       :done
     }
-    :report(input, contest) => {
+    :report(input, contest, _) => {
       bytes = read_input(input, none)
       entry = if container.could_be_archive(bytes) {
         unpacked(input, bytes)
@@ -276,11 +299,11 @@ fn main() -> u8 {
     or cli.read<Command> failed _
     or any cli.read<Command>(_, _, _, _, _) returned command {
       match command {
-        :pack(_, _, contest, _) => any io.save(_, saved) returned _ {
+        :pack(_, _, contest, _, _) => any io.save(_, saved) returned _ {
           result == code_for(saved, contest)
         }
-        :unpack(_, _, _) => result == 0 and write_source returned _
-        :report(input, contest) => any judge(entry, _) returned _ {
+        :unpack(_, _, _, _) => result == 0 and write_source returned _
+        :report(input, contest, _) => any judge(entry, _) returned _ {
           result == code_for(entry.archive, contest)
             and io.write_stdout returned _
             and (was_read(input, entry.archive) or is_archive_of(input, entry.archive))
