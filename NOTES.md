@@ -5,15 +5,9 @@
   passes `--limit BYTES`, and it's compared with the whole archive, header and checksum included.
 - **Should an entry that's over the limit still be written?** It is, so that the entrant can keep
   working with it, but the command says so and exits with 3.
-- **Will anyone open archives from people they don't trust?** Unpacking stops only at the size that the
-  archive declares, and a valid archive of 360 bytes can hold 300 MB, all of which `unpack` and `report`
-  keep in memory. A judge would want a limit on that size, but the spec gives none.
 - **Should a command check where its standard output goes?** It checks only an output that's named, so
   `unpack entry.kpk >> entry.kpk` or `report team.kick >> team.kick` spoils the input. Checking would mean
   letting the program look at more than the files on its command line.
-- **Does a source of gigabytes have to pack?** There's no check on size. 20 MB takes 285 MB of memory, and
-  the models count decisions in 32 bits, so a source of a gigabyte or more could crash, with nothing
-  written. It could be refused above a size of the owner's choosing.
 
 ## Rules that must always hold
 1. Unpacking gives me back my file exactly, with every comment and blank line, even where names are
@@ -30,8 +24,11 @@
 8. The end of a long source packs about as well as its start, even if it's hard to predict.
 9. Without `--force`, `pack` never replaces a file that holds anything but an archive, and `unpack` never
    changes what an existing, non-empty file holds.
+10. No command parses, decodes or writes a source larger than `--max-source`, whatever an archive declares
+    or really holds.
 
 ## Other rules
+- `generate` has no `--max-source`, and prints a team of whatever `--size` is asked for.
 - An output named /dev/stdout, /dev/stderr, /dev/fd/1 or /dev/fd/2 is that stream, and needs no `--force`
   even if it has been sent to a file. Any other name for that file is checked as usual.
 - An empty output is replaced even if it can't be read.

@@ -28,13 +28,18 @@ bytes.
 | Exit code | Meaning |
 |-|-|
 | 0 | Done, and within the limit if there is one |
-| 1 | The source won't parse, as in ``bad.kick:2:11: expected `)`, but found `;` ``, or the archive is refused |
+| 1 | The source won't parse, as in ``bad.kick:2:11: expected `)`, but found `;` ``, or is over `--max-source`, or the archive is refused |
 | 2 | The command line is wrong, a file can't be read or written, or the output needs `--force` |
 | 3 | The entry is over the limit. `pack` still writes it |
 
 If the output is an ordinary file that isn't empty, or a link to one, `pack` replaces it only if it begins
 with an archive's first byte, and `unpack` only if it already holds exactly the source. `--force` replaces
 any file but the input.
+
+`pack`, `unpack` and `report` refuse a source of more than `--max-source BYTES`, which is 20,000,000 unless
+it's given. An archive that declares a larger source is refused before any of it is decoded, unless it's
+damaged, which is reported first. The archive's own size isn't bounded. Raise the option to pack or open
+something larger, but sources of gigabytes aren't supported: they may exhaust memory, or crash the models.
 
 ## The language, Kick
 
@@ -119,6 +124,9 @@ Proved:
   first byte, and `unpack` only over one that it found to be empty or to hold the same source. They look
   just before they write, but take no lock, so another program's save in that instant can be lost. That
   they do replace such a file is only tested.
+- No source over `--max-source` is given to the parser, asked of the decoder or written by `unpack`. An
+  archive is refused as too large exactly when it's whole and declares more than that, and `report` refuses
+  a source as too large exactly when it is. That `pack` takes one of exactly that size is only tested.
 - Each command exits with 0 or 3 only once its output is written, which for `pack` is the archive and not
   the report. `pack` and `report` choose 3 exactly when the archive is over the limit. A command exits
   with 1 exactly when its input is refused, and with 2 only for a wrong command line, for trouble with a

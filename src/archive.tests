@@ -43,8 +43,25 @@ test "made-up contents never crash the decoder" (size: u16, code: List<u8>) {
 
 test "a size that the contents can't live up to is refused" {
   var contents = List<u8>()
-  leb128.put(edit contents, each(u64(1) << 40, u64.max_value()))
+  leb128.put(edit contents, each(u64(1) << 40, u64(Size.largest())))
   expect unpack(container.seal(contents + [1, 2, 3])) fails :garbled
+}
+
+test "an archive opens up to the bound exactly" {
+  expect unpack(harbour_archive, harbour.size).source == harbour
+  expect unpack(harbour_archive, harbour.size - 1) fails TooLarge {}
+}
+
+// These contents are garbled, so it would say so if it had tried to decode them.
+test "a declared size over the bound is refused undecoded, unless the archive is damaged" {
+  (size, bound) = each((u64(1), 0), (u64(1) << 40, 1000), (u64.max_value(), Size.largest()))
+  var contents = List<u8>()
+  leb128.put(edit contents, size)
+  var archive = container.seal(contents + [1, 2, 3])
+  expect unpack(archive, bound) fails TooLarge {}
+  expect unpack(archive[..archive.size - 1], bound) fails :truncated
+  archive[archive.size - 1] ^= 1
+  expect unpack(archive, bound) fails :bad_checksum
 }
 
 // If this fails, the models have changed, and archives that people already have would be misread.

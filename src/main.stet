@@ -89,7 +89,8 @@ spec fn is_allowed(source_size: Int) -> Bool {
 }
 
 spec fn was_read(input: cli.File, bytes: [u8]) -> Bool {
-  any io.read(path, _) returned contents { path == input.path() and contents == bytes }
+  (any io.read(path, _) returned contents { path == input.path() and contents == bytes })
+    or any read_source_or_archive(file, _) returned contents { file == input and contents == bytes }
 }
 
 spec fn is_archive_of(input: cli.File, bytes: [u8]) -> Bool {
@@ -97,15 +98,23 @@ spec fn is_archive_of(input: cli.File, bytes: [u8]) -> Bool {
 }
 
 spec fn is_source_in(input: cli.File, bytes: [u8]) -> Bool {
-  any archive.unpack(given) returned entry { was_read(input, given) and bytes == entry.source }
+  any archive.unpack(given, _) returned entry { was_read(input, given) and bytes == entry.source }
 }
 
 spec fn has_io_failed() -> Bool {
   io.is_same_file failed _
     or io.read failed _
+    or read_source_or_archive failed io.Error
     or io.save failed _
     or write_source failed _
     or io.write_stdout failed _
+}
+
+spec fn has_refused_input() -> Bool {
+  read_source failed Refusal
+    or read_source_or_archive failed Refusal
+    or archive.pack failed _
+    or archive.unpack failed _
 }
 
 // An output is kept only without `--force`, and only once the input has been accepted.
@@ -170,9 +179,58 @@ data OutputIsInput {}
 // An output that only `--force` would replace, and why.
 data OutputKept { reason: Text }
 
-fn read_input(input: cli.File, output: cli.File?) -> List<u8> {
+fn check_apart(input: cli.File, output: cli.File?) {
   if output is some(file) and io.is_same_file(input.path(), file.path()) { fail OutputIsInput {} }
-  io.read(input.path())
+}
+
+fn over_bound(file: cli.File, bound: Bound) -> Refusal {
+  size = report.in_bytes(bound.max_source)
+  Refusal {
+    message: "{file.text()}: the source is larger than {size}; raise --max-source to allow it",
+  }
+}
+
+// Stops reading at the bound, so that a huge or endless source costs no more than that.
+fn read_source(input: cli.File, bound: Bound) -> List<u8> {
+  claim if succeeds { result.size <= bound.max_source }
+
+  io.read(input.path(), bound.max_source) catch io.Error { reason: :too_large, .. } {
+    fail over_bound(input, bound)
+  }
+}
+
+// Only a source is bounded. The file may be a pipe, so this can't look first and then read it
+// again.
+fn read_source_or_archive(input: cli.File, bound: Bound) -> List<u8> {
+  claim if succeeds {
+    result.size <= bound.max_source or container.could_be_archive(result)
+  }
+
+  claim never uses files except [files.read]
+  claim every contents: List<u8> {
+    if io.holds(input.path().display(), contents) {
+      is_over = contents.size > bound.max_source and not container.could_be_archive(contents)
+      fails io.Error or if is_over { fails Refusal } else { succeeds and result == contents }
+    }
+  }
+
+  var reader = io.reader(input.path()), bytes = List<u8>()
+  while reader.fill(1) > 0 {
+    invariant reader.name == input.path().display() and reader.end == system.no_limit
+    invariant bytes.size <= bound.max_source or container.could_be_archive(bytes)
+    invariant reader.position() == bytes.size
+    invariant every contents: List<u8> {
+      if io.holds(input.path().display(), contents) { bytes.is_prefix_of(contents) }
+    }
+
+    bytes.extend(reader.buffered())
+    reader.skip(reader.buffered().size)
+    if bytes.size > bound.max_source and not container.could_be_archive(bytes) {
+      fail over_bound(input, bound)
+    }
+  }
+
+  bytes
 }
 
 fn packed(file: cli.File, source: [u8]) -> Entry {
@@ -185,8 +243,13 @@ fn packed(file: cli.File, source: [u8]) -> Entry {
   archive.pack(source) catch error { fail Refusal { message: "{file.text()}:{error.message()}" } }
 }
 
-fn unpacked(file: cli.File, bytes: [u8]) -> Entry {
-  archive.unpack(bytes) catch damage { fail Refusal { message: "{file.text()}: {damage.message}" } }
+fn unpacked(file: cli.File, bytes: [u8], bound: Bound) -> Entry {
+  archive.unpack(bytes, bound.max_source) catch failure {
+    fail match failure {
+      container.Damage(damage) => Refusal { message: "{file.text()}: {damage.message}" }
+      archive.TooLarge(_) => over_bound(file, bound)
+    }
+  }
 }
 
 // These names look like ordinary files if the stream has been sent to one, but a write to them
@@ -256,28 +319,31 @@ fn run(command: Command) -> Exit {
 
   // No command that takes an archive accepts one that's cut short.
   claim if succeeds and command is not :pack(_, _, _, _, _) {
-    every io.read(_, _) returned bytes { not container.is_cut_short(bytes) }
+    (every io.read(_, _) returned bytes { not container.is_cut_short(bytes) })
+      and every read_source_or_archive(_, _) returned bytes { not container.is_cut_short(bytes) }
   }
 
   match command {
-    :pack(input, output, contest, saving, _) => {
-      entry = packed(input, read_input(input, output))
+    :pack(input, output, contest, saving, bound) => {
+      check_apart(input, output)
+      entry = packed(input, read_source(input, bound))
       if not saving.force { check_replaces_archive(output) }
       io.save(output.path(), entry.archive)
       (text, exit) = judge(entry, contest)
       io.print_error(text)  // The archive may be going to standard output.
       exit
     }
-    :unpack(input, output, saving, _) => {
-      entry = unpacked(input, read_input(input, output))
+    :unpack(input, output, saving, bound) => {
+      check_apart(input, output)
+      entry = unpacked(input, io.read(input.path()), bound)
       if not saving.force and output is some(file) { check_changes_nothing(file, entry.source) }
       write_source(output, entry.source)
       :done
     }
-    :report(input, contest, _) => {
-      bytes = read_input(input, none)
+    :report(input, contest, bound) => {
+      bytes = read_source_or_archive(input, bound)
       entry = if container.could_be_archive(bytes) {
-        unpacked(input, bytes)
+        unpacked(input, bytes, bound)
       } else {
         packed(input, bytes)
       }
@@ -313,8 +379,7 @@ fn main() -> u8 {
     }
 
   // It exits with 1 just if its input is refused.
-  claim cli.read<Command> failed _
-    or (result == 1) == (archive.pack failed _ or archive.unpack failed _)
+  claim cli.read<Command> failed _ or (result == 1) == has_refused_input()
 
   // It exits with 2 only for a wrong command line, for trouble with a file, or to keep an output.
   claim result != 2

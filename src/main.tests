@@ -165,6 +165,74 @@ test "an output that can't be read is kept, unless it's empty or the command is 
   })
 }
 
+fn refused_as_over(name: Str, bound: Str) -> CommandResult {
+  CommandResult {
+    exit_code: 1,
+    stderr: "{name}: the source is larger than {bound} bytes; raise --max-source to allow it\n",
+  }
+}
+
+test "each command takes a source of --max-source bytes, and no more" with scenarios {
+  source = each(team, "   ")  // The second is smaller than its archive.
+  with_tool(() => {
+    write_file("source", source)
+    write_file("entry", archive.pack(source).archive)
+    for (command, input, output) in [
+      ("pack", "source", "old --force"),
+      ("unpack", "entry", "old --force"),
+      ("unpack", "entry", ""),
+      ("report", "source", ""),
+      ("report", "entry", ""),
+    ] {
+      write_file("old", "old")
+      line = "{command} {input} {output} --max-source"
+      expect run_command("{line} {source.size - 1}") == refused_as_over(input, "{source.size - 1}")
+      expect read_file("old") == "old"
+      expect run_command("{line} {source.size}").exit_code == 0
+    }
+  })
+}
+
+test "a source that's too large is refused unparsed, whatever the output holds" with scenarios {
+  with_tool(() => {
+    for command in ["pack bad.kick old", "pack bad.kick new", "report bad.kick"] {
+      expect run_command("{command} --max-source 20") == refused_as_over("bad.kick", "20")
+    }
+
+    expect read_file("old") == "old" and read_file("new") is none
+  })
+}
+
+test "an evening of slips, one after another" with scenarios {
+  rovers = "team \"Rovers\";\non tick() \{ shoot(their_goal.center, 1.0); }\n"
+  work = "// A whole evening's work.\nlet kicks = 0;\n"
+  with_tool(() => {
+    write_file("a.kick", rovers)
+    write_file("b.kick", work)
+    write_file("bad.kick", "let a = ;\n")
+    write_file("notes.txt", "Bring the boots.\n")
+    names = ["a.kick", "b.kick", "e.kpk", "bad.kick", "notes.txt"]
+    for (command, exit_code, stdout, error) in [
+      ("pack a.kick b.kick", 2, "", "--force"),
+      ("pack b.kick e.kpk --max-source 42", 0, "", ""),
+      ("unpack e.kpk a.kick", 2, "", "--force"),
+      ("report e.kpk --max-source 41", 1, "", "--max-source"),
+      ("unpack e.kpk --max-source 42", 0, work, ""),
+      ("pack a.kick b.kick --force", 0, "", ""),
+      ("pack a.kick a.kick --force", 2, "", "input"),
+      ("pack bad.kick notes.txt", 1, "", "bad.kick:1:9:"),
+    ] {
+      before = names.map(name => read_file_bytes(name))
+      outcome = run_command(command)
+      expect outcome.exit_code == exit_code and outcome.stdout == stdout
+      expect outcome.stderr.contains(error)
+      if exit_code != 0 { expect names.map(name => read_file_bytes(name)) == before }
+    }
+
+    expect read_file_bytes("b.kick") == archive.pack(rovers).archive
+  })
+}
+
 test "a command that can't run exits with 2" with scenarios {
   with_tool(() => {
     expect run_command("pack missing out")

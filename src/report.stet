@@ -72,7 +72,7 @@ fn row(name: Str, source_size: Int, packed_size: Int, entry: Entry) -> List<Text
   [name, source_size.with_commas(), packed_size.with_commas(), "{share.to_fixed(1)}%", rate]
 }
 
-fn in_bytes(size: Int) -> Text {
+pub fn in_bytes(size: Int) -> Text {
   if size == 1 { "1 byte" } else { "{size.with_commas()} bytes" }
 }
 

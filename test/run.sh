@@ -85,6 +85,32 @@ oversized=$(dirname "$0")/archives/oversized.kpk
 expect_exit 1 "$PROGRAM" report "$oversized"
 expect_exit 1 "$PROGRAM" unpack "$oversized" huge.kick
 test ! -e huge.kick
+expect_text err 'larger than 20,000,000 bytes; raise --max-source'
+
+# With the bound raised, it opens, and packs to the same bytes.
+expect_exit 0 "$PROGRAM" unpack "$oversized" huge.kick --max-source 20000001
+test "$(cksum < huge.kick)" = '3876972025 20000001'
+expect_exit 1 "$PROGRAM" pack huge.kick huge.kpk
+expect_exit 0 "$PROGRAM" pack huge.kick huge.kpk --max-source 20000001
+cmp huge.kpk "$oversized"
+
+# A source of exactly the default is accepted.
+head -c 20000000 huge.kick > largest.kick
+expect_exit 0 "$PROGRAM" pack largest.kick largest.kpk
+expect_exit 0 "$PROGRAM" unpack largest.kpk
+cmp largest.kick out
+
+# A source is read only as far as the bound, so even one with no end is refused.
+for command in 'pack /dev/stdin endless' 'report /dev/stdin'; do
+  yes | expect_exit 1 timeout 20 "$PROGRAM" $command
+  expect_text err '/dev/stdin: the source is larger than'
+done
+
+# `report` loses nothing of a pipe by looking at its first byte.
+"$PROGRAM" report entry > expected
+for file in team.kick entry; do
+  cat $file | "$PROGRAM" report /dev/stdin | cmp - expected
+done
 
 # Output that can't be written is trouble with a file, whatever the command would have said.
 if [ -w /dev/full ]; then
