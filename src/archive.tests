@@ -4,6 +4,7 @@ const harbour: [u8] = embed "../examples/harbour.kick"
 const harbour_archive: [u8] = embed "../examples/harbour.kpk"
 const team_archive: [u8] = embed "../test/archives/team_20k.kpk"
 const counting_archive: [u8] = embed "../test/archives/counting.kpk"
+const padded_archive: [u8] = embed "../test/archives/padded.kpk"
 const sample = "// Keep it simple.\nfn f(a) \{\n  say(\"go\", a + 1.5);\n}\n"
 
 test "a source comes back, and one that won't parse is turned away" {
@@ -45,6 +46,11 @@ test "a size that the contents can't live up to is refused" {
   var contents = List<u8>()
   leb128.put(edit contents, each(u64(1) << 40, u64(Size.largest())))
   expect unpack(container.seal(contents + [1, 2, 3])) fails :garbled
+}
+
+// This was forged. Each of its ten empty comments is spelled with 40,000 marks that change case.
+test "an archive that's padded with symbols that spell nothing is refused" {
+  expect unpack(padded_archive) fails :garbled
 }
 
 test "an archive opens up to the bound exactly" {

@@ -24,6 +24,12 @@ test "a text that goes on past its room is refused" {
   expect speller.code(edit channel, :comment, anywhere, 3, none) fails Garbled {}
 }
 
+test "a text is refused if it's even one byte longer than its room" (style: Style, text: List<u8>) {
+  var channel = Channel.new(Coder.decoder(written([(style, text + ['a'])])), 1 << 14)
+  var speller = Speller.new()
+  expect speller.code(edit channel, style, anywhere, text.size, none) fails Garbled {}
+}
+
 fn cost_of_name_after(comment: Str) -> Int {
   before: List<(Style, List<u8>)> = [(:comment, comment.bytes)]
   written(before + [(Style.identifier, copy "OFFSIDE_MARGIN".bytes)]).size - written(before).size
