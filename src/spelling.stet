@@ -44,6 +44,10 @@ pub fn Speller.code(
   claim channel.is_writing() == old channel.is_writing()
   claim if channel.is_writing() and actual is some(text) { succeeds and result == text }
 
+  // Whatever a decoder is given, it stays in its room, and its work is in proportion to the text.
+  claim if succeeds { result.size <= max_size }
+  claim Speller.code_symbol.calls.size <= 2 * (if succeeds { result.size } else { max_size }) + 2
+
   symbols = actual.map(text => alphabet.fold(text))
   var coded = List<u8>(), so_far = Int(style)
   @recent = Int(style)
