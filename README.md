@@ -127,6 +127,10 @@ Proved:
 - No source over `--max-source` is given to the parser, asked of the decoder or written by `unpack`. An
   archive is refused as too large exactly when it's whole and declares more than that, and `report` refuses
   a source as too large exactly when it is. That `pack` takes one of exactly that size is only tested.
+- Whatever an archive really holds, the source that's rebuilt never grows past the size that it declares.
+  A comment, name or literal is refused at the first byte that there's no room for, and takes at most two
+  symbols for each byte and two more. That the whole decoder's time and memory are in proportion to the
+  declared size isn't proved.
 - Each command exits with 0 or 3 only once its output is written, which for `pack` is the archive and not
   the report. `pack` and `report` choose 3 exactly when the archive is over the limit. A command exits
   with 1 exactly when its input is refused, and with 2 only for a wrong command line, for trouble with a

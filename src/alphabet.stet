@@ -7,6 +7,10 @@ pub const end_mark: u8 = 'E'
 pub const shift_mark: u8 = 'S'  // The next letter is a capital.
 const lock_mark: u8 = 'L'       // Letters are capitals until the next such mark.
 
+pub fn is_mark(symbol: u8) -> Bool {
+  symbol == end_mark or symbol == shift_mark or symbol == lock_mark
+}
+
 // What a reader has made of some symbols. This is what they mean, for the claims below.
 pub spec data Reading { text: List<u8> = [], is_locked: Bool = false, is_shifted: Bool = false }
 
@@ -22,6 +26,15 @@ pub spec fn reading(symbols: [u8]) -> Reading {
   }
 }
 
+// Whether each start of the symbols spells at most `size` bytes, with at most one mark for each and
+// one for the next.
+pub spec fn keeps_pace(symbols: [u8], size: Int) -> Bool {
+  every count in 0..=symbols.size {
+    count <= 2 * reading(symbols[..count]).text.size + 1
+      and reading(symbols[..count]).text.size <= size
+  }
+}
+
 pub proof fn folding_loses_nothing(text: [u8]) { claim unfold_case(fold(text)) == text }
 
 // Returns the text's symbols, of which the last is the end mark.
@@ -30,10 +43,12 @@ pub fn fold(text: [u8]) -> List<u8> {
   claim reading(result).text == text
   claim 0 < result.size <= 2 * text.size + 1
   claim every at, symbol in result { (symbol == end_mark) == (at == result.size - 1) }
+  claim keeps_pace(result, text.size)
 
   var symbols = List<u8>(), is_locked = false
   for at, byte in text {
     invariant reading(symbols) == Reading { text: text[..at], is_locked }
+    invariant symbols.size <= 2 * at and keeps_pace(symbols, at)
 
     if byte.is_letter() and (byte is 'A'..='Z') != is_locked {
       if is_locked or text[at + 1..] is ['A'..='Z', ..] {

@@ -49,7 +49,7 @@ pub fn Speller.code(
   claim Speller.code_symbol.calls.size <= 2 * (if succeeds { result.size } else { max_size }) + 2
 
   symbols = actual.map(text => alphabet.fold(text))
-  var coded = List<u8>(), so_far = Int(style)
+  var coded = List<u8>(), text_size = 0, so_far = Int(style)
   @recent = Int(style)
   if style != :comment { @words = [0, Int(style), 0] }  // Only prose carries on from the last text.
   loop {
@@ -57,8 +57,10 @@ pub fn Speller.code(
       coded.size < all.size and coded == all[..coded.size]
     }
 
+    invariant text_size == alphabet.reading(coded).text.size and text_size <= max_size
+    invariant Speller.code_symbol.calls.size == coded.size and coded.size <= 2 * text_size + 1
+
     done = coded.size
-    if done > 2 * max_size { fail Garbled {} }
     contexts = @contexts(style, setting, so_far, done)
 
     // At the start of a text, the program around it is all that there is to go on.
@@ -74,6 +76,10 @@ pub fn Speller.code(
     coded.push(symbol)
     @remember(symbol)
     if symbol == alphabet.end_mark { return alphabet.unfold_case(coded) }
+    if not alphabet.is_mark(symbol) { text_size += 1 }
+
+    // An encoder writes at most one mark for each byte, and a run of them would spell nothing.
+    if text_size > max_size or coded.size > 2 * text_size + 1 { fail Garbled {} }
     so_far = hash([so_far, symbol])
   }
 }
