@@ -1,13 +1,10 @@
 # Notes
 
 ## Open questions about the spec
-- **What is the contest's size limit?** The spec gives no number, so there's no default. The entrant
-  passes `--limit BYTES`, and it's compared with the whole archive, header and checksum included.
-- **Should an entry that's over the limit still be written?** It is, so that the entrant can keep
-  working with it, but the command says so and exits with 3.
-- **Should a command check where its standard output goes?** It checks only an output that's named, so
-  `unpack entry.kpk >> entry.kpk` or `report team.kick >> team.kick` spoils the input. Checking would mean
-  letting the program look at more than the files on its command line.
+- **Should nesting have a limit too?** It has none, and each open bracket takes memory. Within the default
+  `--max-source`, an archive of 73 KB that holds ten million nested brackets takes 2.9 GB to open, where an
+  ordinary team of that size takes 285 MB. A judge can lower the option, but a limit would refuse some
+  archives that open today.
 
 ## Rules that must always hold
 1. Unpacking gives me back my file exactly, with every comment and blank line, even where names are
@@ -28,6 +25,10 @@
     or really holds.
 
 ## Other rules
+- `--limit` has no default. It's compared with the whole archive, header and checksum included.
+- An entry that's over the limit is still written, and the command says so and exits with 3.
+- No command checks where its standard output has been sent, so `unpack entry.kpk >> entry.kpk` spoils
+  its input.
 - `generate` has no `--max-source`, and prints a team of whatever `--size` is asked for.
 - An output named /dev/stdout, /dev/stderr, /dev/fd/1 or /dev/fd/2 is that stream, and needs no `--force`
   even if it has been sent to a file. Any other name for that file is checked as usual.

@@ -85,6 +85,10 @@ The times are on one core of a shared Xeon, and the largest took 120 MB. The exa
 have the same author as the primer, and generated teams are repetitive, so expect other people's code to
 pack less tightly. Source that's hard to predict is slower too: 2 MB of names in random order takes 25 s.
 
+At the default `--max-source`, a generated team takes 27 s to pack and 14 s to open, in 285 MB. Deep nesting
+takes far more memory: 20 MB of nothing but brackets needs 2.9 GB. If you open other people's entries, set
+the option to the largest source that you expect.
+
 ## What's proved, and what isn't
 
 The exact round trip is proved stage by stage, but not as a whole. So it's also **checked on every run**:
@@ -143,6 +147,7 @@ Only tested:
   test/format.sh has an archive for each size of the models' table, and test/large.sh a checksum for 3 MB.
 - The sizes and times achieved, and that packing doesn't get worse as a source goes on (test/steady.sh).
 - Output is saved whole or not at all.
+- Devices and pipes need no `--force`, and an endless source is refused (test/run.sh).
 - Forged contents with a valid checksum don't crash the decoder.
 
 Damage to several bytes is left to a CRC-32, which misses about one case in four billion. It's no defence
