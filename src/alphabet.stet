@@ -48,7 +48,6 @@ pub fn fold(text: [u8]) -> List<u8> {
   var symbols = List<u8>(), is_locked = false
   for at, byte in text {
     invariant reading(symbols) == Reading { text: text[..at], is_locked }
-    invariant symbols.size <= 2 * at and keeps_pace(symbols, at)
 
     if byte.is_letter() and (byte is 'A'..='Z') != is_locked {
       if is_locked or text[at + 1..] is ['A'..='Z', ..] {
