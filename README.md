@@ -124,17 +124,18 @@ Proved:
   the input. No command changes a file in any other way, but none checks where its standard output has
   been sent. The proof follows `unpack`'s bytes to standard output, but for a file it stops at
   `write_source` in src/main.stet, which is tested.
-- Without `--force`, `pack` saves only over a file that it found to be empty or to begin with an archive's
-  first byte, and `unpack` only over one that it found to be empty or to hold the same source. They look
-  just before they write, but take no lock, so another program's save in that instant can be lost. That
-  they do replace such a file is only tested.
+- Without `--force`, `pack` saves over an ordinary file only if it found it to be empty or to begin with an
+  archive's first byte, and `unpack` only if it found it to be empty or to hold the same source. An output
+  that's named as a standard stream, such as /dev/stdout, isn't checked. It's only tested that they do
+  replace such a file, and that they look after reading their input. They take no lock, so another
+  program's save in the instant between the look and the write can be lost.
 - No source over `--max-source` is given to the parser, asked of the decoder or written by `unpack`. An
   archive is refused as too large exactly when it's whole and declares more than that, and `report` refuses
   a source as too large exactly when it is. That `pack` takes one of exactly that size is only tested.
 - Whatever an archive really holds, the source that's rebuilt never grows past the size that it declares.
-  A comment, name or literal is refused at the first byte that there's no room for, and takes at most two
-  symbols for each byte and two more. That the whole decoder's time and memory are in proportion to the
-  declared size isn't proved.
+  A comment, name or literal that's spelled out stays within the room that it's given, and takes at most
+  two symbols for each byte, and two more. It isn't proved that the whole decoder's time and memory are in
+  proportion to the declared size.
 - Each command exits with 0 or 3 only once its output is written, which for `pack` is the archive and not
   the report. `pack` and `report` choose 3 exactly when the archive is over the limit. A command exits
   with 1 exactly when its input is refused, and with 2 only for a wrong command line, for trouble with a
