@@ -1,10 +1,9 @@
 # Notes
 
 ## Open questions about the spec
-- **Should nesting have a limit too?** It has none, and each open bracket takes memory. Within the default
-  `--max-source`, an archive of 73 KB that holds ten million nested brackets takes 2.9 GB to open, where an
-  ordinary team of that size takes 285 MB. A judge can lower the option, but a limit would refuse some
-  archives that open today.
+- **Is a built-in name "undeclared", when `costs` decides what's unused?** I took it that it is, since the
+  source doesn't declare it. So a `fn shoot` isn't marked unused if `shoot` is called above it, though that
+  call may mean the contest's own. The other reading could tell someone to cut a function that they call.
 
 ## Rules that must always hold
 1. Unpacking gives me back my file exactly, with every comment and blank line, even where names are
@@ -23,6 +22,11 @@
    changes what an existing, non-empty file holds.
 10. No command parses, decodes or writes a source larger than `--max-source`, whatever an archive declares
     or really holds.
+11. Every size and saving that `costs` gives is exactly what `pack` gives after that cut, so I'm never told
+    that a cut fits when it doesn't.
+12. A cut leaves a source that parses, with every other token and comment as it was.
+13. Cutting what's marked unused never changes what any remaining name refers to.
+14. `costs` writes no file, and takes no longer than N + 2 runs of `pack`, however many items there are.
 
 ## Other rules
 - `--limit` has no default. It's compared with the whole archive, header and checksum included.
@@ -44,4 +48,10 @@
 - The size by byte frequencies is that of an ideal code, with nothing added for its table.
 - `pack` writes version 2 of the format. Version 1 still opens, and any other is refused. The grammar, the
   models and the primer are all part of the format.
-- There's no limit on nesting.
+- There's no limit on nesting, whatever memory it takes, since old archives must open. The owner has
+  settled that.
+- `costs` takes only a source, so it refuses an archive as one that won't parse.
+- `costs --top 0` lists nothing. Of items that the coder spends the same on, the earliest is chosen.
+- For `costs`, a CR with no LF after it is neither a blank nor the end of a line.
+- In a label, the control characters are U+0000 to U+001F and U+007F to U+009F. The file's name is
+  printed as it was typed.
