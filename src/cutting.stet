@@ -1,0 +1,53 @@
+// Takes declarations and comments out of a source, as their author would.
+import ./syntax_error { byte_order_mark }
+
+// A stretch of the source.
+pub data Span { start: Size, end: Size }
+
+pub fn Span.contains(self, other: Span) -> Bool { @start <= other.start and other.end <= @end }
+
+const blanks = ascii_set(" \t")
+
+// Whether only blanks come before `at` on its line.
+pub fn begins_line(source: [u8], at: Size) -> Bool {
+  before = source[..at].trim_end_chars(blanks)
+  before.is_empty() or before == byte_order_mark or before.ends_with("\n")
+}
+
+// Returns where the next line starts, or the source ends, if only blanks follow `at` on its line.
+fn past_blank_rest(source: [u8], at: Size) -> Size? {
+  end = source.skip(at, blanks)
+  match source[end..] {
+    [] => end
+    ['\n', ..] => end + 1
+    ['\r', '\n', ..] => end + 2
+    else => none
+  }
+}
+
+// Returns the source with one item cut.
+pub fn without(source: [u8], item: Span) -> List<u8> {
+  require item.start < item.end <= source.size
+
+  before = source[..item.start]
+  next_line = past_blank_rest(source, item.end) else return before + [' '] + source[item.end..]
+  resume = if begins_line(source, item.start) { next_line } else { item.end }
+  before.trim_end_chars(blanks) + source[resume..]
+}
+
+// Cuts from the last item to the first, so an item is judged by what's left of its line.
+pub fn without_all(source: [u8], items: [Span]) -> List<u8> {
+  var rest = copy source
+  for item in reverse outermost(items) { rest = without(rest, item) }
+  rest
+}
+
+// Returns the items that aren't inside another, in order. No two items start at the same place.
+fn outermost(items: [Span]) -> List<Span> {
+  var kept = List<Span>()
+  for item in items.sorted_by(it => it.start) {
+    if not (kept.last() is some(outer) and outer.contains(item)) { kept.push(item) }
+  }
+
+  kept
+}
