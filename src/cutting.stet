@@ -4,6 +4,7 @@ import ./syntax_error { byte_order_mark }
 // A stretch of the source.
 pub data Span { start: Size, end: Size }
 
+pub fn Span.text(self, source: [u8]) -> [u8] { source[@start..@end] }
 pub fn Span.contains(self, other: Span) -> Bool { @start <= other.start and other.end <= @end }
 
 const blanks = ascii_set(" \t")

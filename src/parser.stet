@@ -127,6 +127,22 @@ pub fn parse(source: [u8]) -> Tree {
   tree
 }
 
+// Calls `f` with each step of the tree's walk, and the index of the first leaf that's yet to be used.
+pub fn Tree.visit(self, f: fn(Step, Size)) {
+  var walk = Walk.new(), nodes = 0, leaves = 0
+  while walk.next() is some((_, step)) {
+    f(step, leaves)
+    match step {
+      :rule(rule) => {
+        walk.expand(rule, Size(@choices[nodes]))
+        nodes += 1
+      }
+      :token(_) | :identifier(_) => leaves += 1
+      :action(_) => {}
+    }
+  }
+}
+
 // Returns the token after the one that it adds.
 fn Tree.add_leaf(edit self, leaf: Lexeme, expected: Token) -> Lexeme {
   proved require are_first_tokens(@leaves, @source)

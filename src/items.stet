@@ -1,0 +1,92 @@
+// Finds the things that an entrant could cut: the declarations and the comments.
+import ./cutting { Span }
+import ./lexer { Lexeme }
+import ./parser { Tree }
+import ./tokens { Token }
+
+// An item with no declaration is a comment, or a run of `//` comments.
+pub data Item { span: Span, declaration: Declaration? = none }
+
+// `player` is the name of the innermost player around it.
+pub data Declaration { keyword: Token, name: Span?, player: Span? }
+
+// Returns the declarations of the file and of its players, in the order that they start.
+pub fn declarations(tree: Tree) -> List<Item> {
+  var found = List<Item>(), unfinished = List<Size>()
+  tree.visit((step, next) => {
+    if step == :rule(:declaration) {
+      keyword = tree.leaves[next]
+      name = if keyword.token == :team_word { none } else { span_of(tree.leaves[next + 1]) }
+      player = if unfinished.last() is some(outer) { found[outer].declaration?.name } else { none }
+      unfinished.push(found.size)
+      found.push(Item {
+        span: span_of(keyword),
+        declaration: Declaration { keyword: keyword.token, name, player },
+      })
+    }
+
+    // The grammar asks for more declarations after each one, and at the start of a file or a
+    // player.
+    if step == :rule(:declarations) and next > 0 and tree.leaves[next - 1].token != :open_brace {
+      finished = unfinished.pop() else panic("a declaration has just ended")
+      found[finished].span.end = tree.leaves[next - 1].end
+    }
+  })
+
+  found
+}
+
+fn span_of(leaf: Lexeme) -> Span { Span { start: leaf.start, end: leaf.end } }
+
+// Returns the comments in order. `//` comments that stand alone on consecutive lines are one item.
+pub fn comments(tree: Tree) -> List<Item> {
+  var found = List<Item>(), at = 0
+  for leaf in tree.leaves {
+    var can_join = false
+    while tree.source[at..leaf.start].find('/') is some(distance) {
+      start = at + distance
+      end = start + (lexer.comment_size(tree.source[start..]) else panic("the lexer saw it close"))
+      is_alone = tree.source[start..].starts_with("//") and cutting.begins_line(tree.source, start)
+      if can_join and is_alone and tree.source[at..start].count(byte => byte == '\n') == 1 {
+        found[found.size - 1].span.end = end
+      } else {
+        found.push(Item { span: Span { start, end } })
+      }
+
+      (at, can_join) = (end, is_alone)
+    }
+
+    at = leaf.end
+  }
+
+  found
+}
+
+pub fn Item.label(self, source: [u8]) -> Text {
+  declaration = @declaration else return excerpt(@span.text(source))
+  var label = "{declaration.keyword.text}"
+  if declaration.name is some(name) { label.add(" {name.text(source).utf8_lossy()}") }
+  if declaration.player is some(player) { label.add(" in {player.text(source).utf8_lossy()}") }
+  label
+}
+
+const excerpt_chars = 40
+const spacing = ascii_set(" \t\r\n")
+
+// Returns the start of a comment, on one line, with nothing that could upset a terminal.
+fn excerpt(comment: [u8]) -> Text {
+  var shown = "", at = 0
+  for _ in 0..excerpt_chars {
+    if at == comment.size { break }
+    if spacing.has(comment[at]) {
+      shown.push(' ')
+      at = comment.skip(at, spacing)
+    } else {
+      (char, size) = comment.decode_char(at) else ('?', 1)
+      shown.push_char(if Int(char) is 0..=0x1f | 0x7f..=0x9f { '?' } else { char })
+      at += size
+    }
+  }
+
+  shown
+}
