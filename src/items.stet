@@ -1,14 +1,15 @@
 // Finds the things that an entrant could cut: the declarations and the comments.
-import ./cutting { Span }
-import ./lexer { Lexeme }
+import ./cutting { Span, span_of }
+import ./lexer
 import ./parser { Tree }
 import ./tokens { Token }
+import ./usage { Usage }
 
 // An item with no declaration is a comment, or a run of `//` comments.
 pub data Item { span: Span, declaration: Declaration? = none }
 
 // `player` is the name of the innermost player around it.
-pub data Declaration { keyword: Token, name: Span?, player: Span? }
+pub data Declaration { keyword: Token, name: Span?, player: Span?, is_unused: Bool = false }
 
 // Returns the declarations of the file and of its players, in the order that they start.
 pub fn declarations(tree: Tree) -> List<Item> {
@@ -33,10 +34,20 @@ pub fn declarations(tree: Tree) -> List<Item> {
     }
   })
 
+  mark_unused(edit found, Usage.new(usage.find_uses(tree), tree.source), tree.source)
   found
 }
 
-fn span_of(leaf: Lexeme) -> Span { Span { start: leaf.start, end: leaf.end } }
+fn mark_unused(edit found: [Item], uses: Usage, source: [u8]) {
+  for edit item in found {
+    if edit item.declaration is some(it) and it.name is some(name) {
+      it.is_unused =
+        it.keyword is :fn_word | :const_word | :let_word and not uses.needs(item.span, name, source)
+    }
+  }
+}
+
+pub fn Item.is_unused(self) -> Bool { @declaration is some(it) and it.is_unused }
 
 // Returns the comments in order. `//` comments that stand alone on consecutive lines are one item.
 pub fn comments(tree: Tree) -> List<Item> {
@@ -64,7 +75,8 @@ pub fn comments(tree: Tree) -> List<Item> {
 
 pub fn Item.label(self, source: [u8]) -> Text {
   declaration = @declaration else return excerpt(@span.text(source))
-  var label = "{declaration.keyword.text}"
+  var label = if declaration.is_unused { "unused " } else { "" }
+  label.add(declaration.keyword.text)
   if declaration.name is some(name) { label.add(" {name.text(source).utf8_lossy()}") }
   if declaration.player is some(player) { label.add(" in {player.text(source).utf8_lossy()}") }
   label

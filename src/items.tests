@@ -8,8 +8,8 @@ test "the declarations are those of the file and its players, and not those of a
   source = " const h = /* one */ 1;{outer}\nlet i = 2; // two"
   found = declarations(parser.parse(source))
   expect found.map(item => item.label(source)) == [
-    "const h", "player a", "player b in a", "team in b", "player c in b", "fn d in b", "on g in a",
-    "let i",
+    "unused const h", "player a", "player b in a", "team in b", "player c in b", "unused fn d in b",
+    "on g in a", "unused let i",
   ]
 
   expect texts(source, found) == [
@@ -46,4 +46,25 @@ test excerpt {
 
 test "a comment's label has 40 characters, however many bytes they take" {
   expect excerpt("//{" ".repeat(50)}{"é".repeat(50)}") == "// {"é".repeat(37)}"
+}
+
+fn unused_in(source: [u8]) -> List<Text> {
+  texts(source, declarations(parser.parse(source)).filter(item => item.is_unused()))
+}
+
+test unused_in {
+  "team \"a\"; on b() \{} player c \{}"                => []
+  "let a = 1; on b() \{ a = 2; }"                      => []
+  "let a = 1; on a() \{ me.a(); }"                     => ["let a = 1;"]
+  "fn a() \{ a(); }"                                   => ["fn a() \{ a(); }"]
+  "let a = a;"                                         => ["let a = a;"]
+  "let a = 1; let a = a;"                              => ["let a = a;"]
+  "let a = a; let a = 2;"                              => ["let a = a;"]
+  "let a = 1; player a \{} on b() \{ a; }"             => ["let a = 1;"]
+  "let a = 1; on b(a) \{ a; }"                         => ["let a = 1;"]
+  "let a = 1; on b() \{ for a in a \{} }"              => []
+  "on b() \{ a(); } fn a() \{}"                        => []
+  "player b \{ let a = 1; } on c() \{ a; }"            => []
+  "on b() \{ shoot(); } fn shoot() \{}"                => []
+  "let a = 1; player b \{ on c() \{ a; } let a = 2; }" => ["let a = 2;"]
 }

@@ -127,7 +127,8 @@ pub fn parse(source: [u8]) -> Tree {
   tree
 }
 
-// Calls `f` with each step of the tree's walk, and the index of the first leaf that's yet to be used.
+// Calls `f` with each step of the tree's walk, and the index of the first leaf that's yet to be
+// used.
 pub fn Tree.visit(self, f: fn(Step, Size)) {
   var walk = Walk.new(), nodes = 0, leaves = 0
   while walk.next() is some((_, step)) {

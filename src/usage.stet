@@ -1,0 +1,63 @@
+// Works out what each name refers to, and so which declarations nothing needs.
+import ./cutting { Span, span_of }
+import ./lexicon { Lexicon }
+import ./parser { Tree }
+
+// A name that's read, called or assigned to. `declared_at` is where the name that it refers to
+// starts, if the source has one in scope. So a built-in name counts as undeclared.
+pub data Use { name: Span, declared_at: Size? }
+
+pub fn find_uses(tree: Tree) -> List<Use> {
+  // Every name goes in one pool here, and `in_scope` has where each of its members was declared.
+  var uses = List<Use>(), names = Lexicon.new(), in_scope = List<Size>(), unbound: Span? = none
+  tree.visit((step, next) => match step {
+    :identifier(:use) => {
+      name = span_of(tree.leaves[next])
+      position = names.position(:local, names.intern(name.text(tree.source)))
+      uses.push(Use { name, declared_at: position.map(it => in_scope[it]) })
+    }
+    :identifier(:field | :event) | :token(_) | :rule(_) => {}
+    :identifier(_) => unbound = span_of(tree.leaves[next])
+    :action(:bind) => {
+      name = unbound.take() else panic("the grammar binds only what it has declared")
+      names.declare(names.intern(name.text(tree.source)), :local)
+      in_scope.push(name.start)
+    }
+    :action(:open) => names.open_scope()
+    :action(:close) => {
+      names.close_scope()
+      in_scope.truncate(names.members(:local).size)
+    }
+  })
+
+  uses
+}
+
+type Referent = declared(at: Size) | undeclared(spelling: List<u8>)
+
+fn Use.referent(self, source: [u8]) -> Referent {
+  if @declared_at is some(at) { :declared(at) } else { :undeclared(@name.text(source)) }
+}
+
+// For each thing that's referred to, the stretch from its first use to its last.
+pub type Usage { reaches: Map<Referent, Span> }
+
+pub fn Usage.new(uses: [Use], source: [u8]) -> Usage {
+  var reaches = Map<Referent, Span>()
+  for use in uses {
+    edit reach = reaches.get_or_insert(use.referent(source), use.name)
+    reach = Span { start: min(reach.start, use.name.start), end: max(reach.end, use.name.end) }
+  }
+
+  Usage { reaches }
+}
+
+// Whether a name outside the declaration refers to it, or is undeclared and spelled like it.
+pub fn Usage.needs(self, declaration: Span, name: Span, source: [u8]) -> Bool {
+  @is_used_outside(declaration, :declared(name.start))
+    or @is_used_outside(declaration, :undeclared(name.text(source)))
+}
+
+fn Usage.is_used_outside(self, span: Span, referent: Referent) -> Bool {
+  @reaches.get(referent) is some(reach) and not span.contains(reach)
+}
