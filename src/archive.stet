@@ -27,6 +27,11 @@ pub fn pack(source: [u8]) -> Entry {
   Entry { source, archive, code_size: bytes.size, ledger }
 }
 
+// Returns the size of what `pack` makes, in half the time, since there's no archive to check.
+pub fn packed_size(source: [u8]) -> Size {
+  wrap(source.size, codec.encode(parser.parse(source)).bytes).size
+}
+
 fn wrap(source_size: Size, code: [u8]) -> List<u8> {
   var contents = List<u8>()
   leb128.put(edit contents, u64(source_size))

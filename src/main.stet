@@ -5,9 +5,11 @@ import system
 import ./archive { Entry }
 import ./codec
 import ./container
+import ./costs
 import ./generator
 import ./parser
 import ./report
+import ./syntax_error { SyntaxError }
 
 // All that `pack` saves is the archive of its input, in the file that was named for that.
 claim before io.save(path, bytes) {
@@ -81,8 +83,8 @@ spec fn has_nothing_to_lose(output: cli.File) -> Bool {
 spec fn is_allowed(source_size: Int) -> Bool {
   any cli.read<Command>(_, _, _, _, _) returned command {
     match command {
-      :pack(_, _, _, _, bound) | :unpack(_, _, _, bound) | :report(_, _, bound) =>
-        source_size <= bound.max_source
+      :pack(_, _, _, _, bound) | :unpack(_, _, _, bound) => source_size <= bound.max_source
+      :report(_, _, bound) | :costs(_, _, _, bound) => source_size <= bound.max_source
       :generate(_) => false
     }
   }
@@ -140,6 +142,7 @@ type Command =
   | pack(source: cli.File, archive: cli.File, Contest, Saving, Bound)
   | unpack(archive: cli.File, source: cli.File?, Saving, Bound)  // restore a source, or print it
   | report(file: cli.File, Contest, Bound)  // say where the bytes of a source or an archive go
+  | costs(source: cli.File, Listing, Contest, Bound)  // say what cutting each item would save
   | generate(Generate)  // print a made-up team
 
 data Contest {
@@ -154,6 +157,10 @@ data Bound {
   max_source: Size = 20_000_000,  // the largest source to accept
 }
 
+data Listing {
+  only: costs.Kind?,  // list only these items
+}
+
 data Generate {
   seed: u64 = 1,        // which team to make
   size: Size = 10_000,  // make at least this many bytes
@@ -163,6 +170,7 @@ Command is cli.Cli
 Contest is cli.Cli { limit as "--limit BYTES" }
 Saving is cli.Cli
 Bound is cli.Cli { max_source as "--max-source BYTES" }
+Listing is cli.Cli { only as "--only KIND" }
 Generate is cli.Cli { size as "--size BYTES" }
 
 table Exit   | code: u8 {
@@ -188,6 +196,10 @@ fn over_bound(file: cli.File, bound: Bound) -> Refusal {
   Refusal {
     message: "{file.text()}: the source is larger than {size}; raise --max-source to allow it",
   }
+}
+
+fn unparsable(file: cli.File, error: SyntaxError) -> Refusal {
+  Refusal { message: "{file.text()}:{error.message()}" }
 }
 
 // Stops reading at the bound, so that a huge or endless source costs no more than that.
@@ -240,7 +252,11 @@ fn packed(file: cli.File, source: [u8]) -> Entry {
     }
   }
 
-  archive.pack(source) catch error { fail Refusal { message: "{file.text()}:{error.message()}" } }
+  archive.pack(source) catch error { fail unparsable(file, error) }
+}
+
+fn surveyed(file: cli.File, source: [u8], listing: Listing) -> costs.Survey {
+  costs.survey(source, listing.only) catch error { fail unparsable(file, error) }
 }
 
 fn unpacked(file: cli.File, bytes: [u8], bound: Bound) -> Entry {
@@ -300,8 +316,12 @@ fn judge(entry: Entry, contest: Contest) -> (Text, Exit) {
 
   claim result.0.ends_with(" to spare.") == (contest.limit is not none and result.1 == :done)
 
-  verdict = report.verdict(entry.archive, contest.limit)
-  (report.text(entry, verdict), if verdict is :too_large(_) { :too_large } else { :done })
+  verdict = report.verdict(entry.archive.size, contest.limit)
+  (report.text(entry, verdict), exit_for(verdict))
+}
+
+fn exit_for(verdict: report.Verdict) -> Exit {
+  if verdict is :too_large(_) { :too_large } else { :done }
 }
 
 fn run(command: Command) -> Exit {
@@ -352,6 +372,12 @@ fn run(command: Command) -> Exit {
       io.write_stdout("{text}\n")
       exit
     }
+    :costs(input, listing, contest, bound) => {
+      source = read_source(input, bound)
+      survey = surveyed(input, source, listing)
+      io.write_stdout(survey.text(system.raw_name_bytes(input.text()), source, contest.limit))
+      exit_for(report.verdict(survey.size_now, contest.limit))
+    }
     :generate(options) => {
       io.write_stdout(generator.team(options.seed, options.size))
       :done
@@ -374,6 +400,7 @@ fn main() -> u8 {
             and io.write_stdout returned _
             and (was_read(input, entry.archive) or is_archive_of(input, entry.archive))
         }
+        :costs(_, _, _, _) => io.write_stdout returned _
         :generate(_) => result == 0 and io.write_stdout returned _
       }
     }

@@ -5,18 +5,18 @@ import ./ledger { Part }
 
 pub type Verdict = no_limit | fits(spare: Size) | too_large(excess: Size)
 
-pub fn verdict(archive: [u8], limit: Size?) -> Verdict {
+pub fn verdict(archive_size: Size, limit: Size?) -> Verdict {
   claim match result {
     :no_limit => limit is none
-    :fits(spare) => limit == archive.size + spare
-    :too_large(excess) => excess > 0 and limit == archive.size - excess
+    :fits(spare) => limit == archive_size + spare
+    :too_large(excess) => excess > 0 and limit == archive_size - excess
   }
 
   allowed = limit else return :no_limit
-  if archive.size <= allowed {
-    :fits(allowed - archive.size)
+  if archive_size <= allowed {
+    :fits(allowed - archive_size)
   } else {
-    :too_large(archive.size - allowed)
+    :too_large(archive_size - allowed)
   }
 }
 

@@ -1,8 +1,8 @@
 test verdict {
-  [1, 2, 3], none => :no_limit
-  [1, 2, 3], 4    => :fits(1)
-  [1, 2, 3], 3    => :fits(0)
-  [1, 2, 3], 2    => :too_large(1)
+  3, none => :no_limit
+  3, 4    => :fits(1)
+  3, 3    => :fits(0)
+  3, 2    => :too_large(1)
 }
 
 test apportion {

@@ -1,0 +1,70 @@
+// Says what an entrant would save by cutting each item.
+import ./archive
+import ./cutting { Span }
+import ./items { Item }
+import ./parser { Tree }
+import ./report
+
+pub type Kind = comments | declarations | unused
+
+pub data Saving { item: Item, bytes: Int }
+
+// The sizes are those of archives: as the source stands, and with all that's listed cut.
+pub data Survey { listed: List<Saving>, qualifying: Size, size_now: Size, size_after: Size }
+
+pub fn survey(source: [u8], only: Kind?) -> Survey {
+  chosen = items_of_kind(parser.parse(source), only)
+  size_now = archive.packed_size(source)
+  listed = chosen
+    .map(item => Saving { item, bytes: size_now - size_without(source, [item.span]) })
+    .sorted_by(saving => (-saving.bytes, saving.item.span.start))
+  size_after = size_without(source, listed.map(saving => saving.item.span))
+  Survey { listed, qualifying: chosen.size, size_now, size_after }
+}
+
+fn items_of_kind(tree: Tree, only: Kind?) -> List<Item> {
+  match only {
+    none => items.comments(tree) + items.declarations(tree)
+    some(:comments) => items.comments(tree)
+    some(:declarations) => items.declarations(tree)
+    some(:unused) => items.declarations(tree).filter(item => item.is_unused())
+  }
+}
+
+fn size_without(source: [u8], cuts: [Span]) -> Size {
+  archive.packed_size(cutting.without_all(source, cuts)) catch _ {
+    panic("a cut leaves a source that parses")
+  }
+}
+
+fn line_at(source: [u8], offset: Size) -> Int { 1 + source[..offset].count(byte => byte == '\n') }
+
+fn against_limit(size: Size, limit: Size?) -> Text {
+  match report.verdict(size, limit) {
+    :no_limit => "{report.in_bytes(size)}."
+    :fits(spare) => "{report.in_bytes(size)}, {spare.with_commas()} to spare."
+    :too_large(excess) => "{report.in_bytes(size)}, {excess.with_commas()} over the limit."
+  }
+}
+
+fn Survey.conclusion(self, limit: Size?) -> Text {
+  now = "Now: {against_limit(@size_now, limit)}\n"
+  if @listed.is_empty() { return now }
+
+  counts = "{@listed.size.with_commas()} of {@qualifying.with_commas()}"
+  "{now}With all that is listed cut ({counts}): {against_limit(@size_after, limit)}\n"
+}
+
+// A file's name needn't be UTF-8, so this returns bytes.
+pub fn Survey.text(self, file_name: [u8], source: [u8], limit: Size?) -> List<u8> {
+  var text = List<u8>()
+  for saving in @listed {
+    item = saving.item
+    lines = "{line_at(source, item.span.start)}-{line_at(source, item.span.end)}"
+    text.extend(file_name)
+    text.extend(":{lines}: saves {saving.bytes.with_commas()}: {item.label(source)}\n")
+  }
+
+  text.extend(@conclusion(limit))
+  text
+}
