@@ -16,13 +16,13 @@ import ./versions { Version }
 
 pub data Coded { source: List<u8>, bytes: List<u8>, ledger: Ledger }
 
-pub fn encode(tree: Tree) -> Coded {
+pub fn encode(tree: Tree, take ledger: Ledger = Ledger.new()) -> Coded {
   proved require tree.is_complete()
 
   // The encoder rebuilds the source from the decisions that it writes, just as a decoder will.
   claim result.source == tree.source
 
-  run(Coder.encoder(), versions.latest, tree.source.size, tree) catch Garbled(_) {
+  run(Coder.encoder(), ledger, versions.latest, tree.source.size, tree) catch Garbled(_) {
     panic("only a decoder fails")
   }
 }
@@ -31,10 +31,16 @@ pub fn encode(tree: Tree) -> Coded {
 pub fn decode(version: Version, bytes: [u8], source_size: Size) -> Coded fails Garbled {
   claim if succeeds { result.source.size == source_size }
 
-  run(Coder.decoder(bytes), version, source_size, none)
+  run(Coder.decoder(bytes), Ledger.new(), version, source_size, none)
 }
 
-fn run(take coder: Coder, version: Version, source_size: Size, actual: read Tree?) -> Coded {
+fn run(
+  take coder: Coder,
+  take ledger: Ledger,
+  version: Version,
+  source_size: Size,
+  actual: read Tree?,
+) -> Coded {
   proved require coder.is_writing() == (actual is not none)
   proved require if actual is some(tree) { tree.is_complete() and tree.source.size == source_size }
 
@@ -42,7 +48,7 @@ fn run(take coder: Coder, version: Version, source_size: Size, actual: read Tree
   claim if succeeds { result.source.size == source_size }
 
   var codec = primed(counter_count(source_size), version)
-  (codec.channel.coder, codec.channel.ledger) = (coder, Ledger.new())
+  (codec.channel.coder, codec.channel.ledger) = (coder, ledger)
   codec.page.start_again(source_size)
   codec.trail = Trail.new()
   codec.code_tree(actual)

@@ -86,3 +86,9 @@ test "a name costs less in scope than out of it" {
   outside = encoded("fn f() \{ \{ {declarations} } {uses} }").ledger.cost(:names).bits
   expect inside + 24.0 < outside
 }
+
+test "a metered ledger changes no byte, and puts all the bits down to some part of the source" {
+  coded = encode(parser.parse(harbour), Ledger.metered())
+  expect coded.bytes == encoded(harbour).bytes
+  expect (coded.ledger.bits_between(0, harbour.size) / 8.0 - F64(coded.bytes.size)).abs() < 2.0
+}

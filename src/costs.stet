@@ -1,7 +1,9 @@
 // Says what an entrant would save by cutting each item.
 import ./archive
+import ./codec
 import ./cutting { Span }
 import ./items { Item }
+import ./ledger { Ledger }
 import ./parser { Tree }
 import ./report
 
@@ -12,14 +14,29 @@ pub data Saving { item: Item, bytes: Int }
 // The sizes are those of archives: as the source stands, and with all that's listed cut.
 pub data Survey { listed: List<Saving>, qualifying: Size, size_now: Size, size_after: Size }
 
-pub fn survey(source: [u8], only: Kind?) -> Survey {
-  chosen = items_of_kind(parser.parse(source), only)
+pub fn survey(source: [u8], only: Kind?, top: Size) -> Survey {
+  (chosen, qualifying) = choose(source, only, top)
   size_now = archive.packed_size(source)
   listed = chosen
     .map(item => Saving { item, bytes: size_now - size_without(source, [item.span]) })
     .sorted_by(saving => (-saving.bytes, saving.item.span.start))
   size_after = size_without(source, listed.map(saving => saving.item.span))
-  Survey { listed, qualifying: chosen.size, size_now, size_after }
+  Survey { listed, qualifying, size_now, size_after }
+}
+
+// Returns the items to list, and how many qualify. Only packing again tells what an item saves, so
+// the choice goes by what one run of the coder spends on each.
+fn choose(source: [u8], only: Kind?, top: Size) -> (List<Item>, Size) {
+  tree = parser.parse(source)
+  var found = items_of_kind(tree, only)
+  qualifying = found.size
+  if qualifying > top {
+    ledger = codec.encode(tree, Ledger.metered()).ledger
+    found.sort_by(item => (-ledger.bits_between(item.span.start, item.span.end), item.span.start))
+    found.truncate(top)
+  }
+
+  (found, qualifying)
 }
 
 fn items_of_kind(tree: Tree, only: Kind?) -> List<Item> {

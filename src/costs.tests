@@ -26,10 +26,36 @@ test "a saving is what pack gives, even where the cut changes the models" {
   set_time_limit(120s)
   list = List.filled_by(3000, i => "{i * i % 997}, ").join("")
   source = "const A = [{list}];\n/*{" ".repeat(3000)}*/\n"
-  found = survey(source, :comments)
+  found = survey(source, :comments, 20)
   cuts = found.listed.map(saving => saving.item.span)
   expect cutting.without_all(source, cuts).size < 16_384 <= source.size
   expect found.size_now == size_by_pack(source, [])
   expect found.size_after == size_by_pack(source, cuts)
   expect found.listed.map(saving => saving.bytes) == [found.size_now - found.size_after]
+}
+
+fn chosen_labels(source: [u8], only: Kind?, top: Size) -> List<Text> {
+  choose(source, only, top).0.map(item => item.label(source))
+}
+
+test "the choice goes by what the coder spends, and not by length" {
+  long = "fn long() \{ {"move_to(ball.position, 1.0); ".repeat(30)}}"
+  source = """
+    /*{"-".repeat(2000)}*/
+    {long}
+    const short = "q7Zx0vK2jW9pYb4HuE8m";
+    // 5fG1zQ8wXk3Jv6Rn0TbL9cYh2Ms7Dp4UaE
+    player outer \{ let inner = 81736450927; }
+    """
+  expect chosen_labels(source, none, 2)
+    == ["// 5fG1zQ8wXk3Jv6Rn0TbL9cYh2Ms7Dp4UaE", "unused const short"]
+  expect chosen_labels(source, :declarations, 1) == ["unused const short"]
+}
+
+test "an item is charged for what's inside it, and not for its neighbours" {
+  noise = "/* 5fG1zQ8wXk3Jv6Rn0TbL9cYh2Ms7Dp4UaE */"
+  source =
+    "let a = 1;{noise}let b = 2; player c \{ let d = /* Wj8oV2iB6yN0xKq4 */ 3; } let e = 81736;"
+  expect chosen_labels(source, :declarations, 3)
+    == ["player c", "unused let d in c", "unused let e"]
 }

@@ -158,6 +158,7 @@ data Bound {
 }
 
 data Listing {
+  top: Size = 20,     // list at most this many items
   only: costs.Kind?,  // list only these items
 }
 
@@ -170,7 +171,7 @@ Command is cli.Cli
 Contest is cli.Cli { limit as "--limit BYTES" }
 Saving is cli.Cli
 Bound is cli.Cli { max_source as "--max-source BYTES" }
-Listing is cli.Cli { only as "--only KIND" }
+Listing is cli.Cli { top as "--top N", only as "--only KIND" }
 Generate is cli.Cli { size as "--size BYTES" }
 
 table Exit   | code: u8 {
@@ -256,7 +257,7 @@ fn packed(file: cli.File, source: [u8]) -> Entry {
 }
 
 fn surveyed(file: cli.File, source: [u8], listing: Listing) -> costs.Survey {
-  costs.survey(source, listing.only) catch error { fail unparsable(file, error) }
+  costs.survey(source, listing.only, listing.top) catch error { fail unparsable(file, error) }
 }
 
 fn unpacked(file: cli.File, bytes: [u8], bound: Bound) -> Entry {

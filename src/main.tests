@@ -392,6 +392,31 @@ test "costs finds comments wherever they are, and shows them on one line" with s
   })
 }
 
+test "costs lists the items that the coder spends most on, 20 unless it's told" with scenarios {
+  set_time_limit(120s)
+  with_tool(() => {
+    write_file(
+      "n.kick",
+      """
+        // a
+        let a = 1;
+        // Quixotic jumps vex my bold wizard: 7f3a91c4, 58e0d2b6.
+        let b = 2; // b
+
+        """,
+    )
+    check_costs("n.kick --only comments --top 1 --limit 1000", 0, """
+      n.kick:3-3: saves 42: // Quixotic jumps vex my bold wizard: 7f
+      Now: 62 bytes, 938 to spare.
+      With all that is listed cut (1 of 3): 20 bytes, 980 to spare.
+      """)
+    check_costs("n.kick --top 0", 0, "Now: 62 bytes.")
+
+    write_file("many.kick", "/**/".repeat(21))
+    expect run_command("costs many.kick").stdout.contains("(20 of 21)")
+  })
+}
+
 test "with nothing to list, costs gives just the size" with scenarios {
   with_tool(() => {
     write_file("e.kick", "on tick() \{ }\n")
