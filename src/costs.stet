@@ -20,7 +20,8 @@ pub fn survey(source: [u8], only: Kind?, top: Size) -> Survey {
   listed = chosen
     .map(item => Saving { item, bytes: size_now - size_without(source, [item.span]) })
     .sorted_by(saving => (-saving.bytes, saving.item.span.start))
-  size_after = size_without(source, listed.map(saving => saving.item.span))
+  cuts = listed.map(saving => saving.item.span)
+  size_after = if cuts.is_empty() { size_now } else { size_without(source, cuts) }
   Survey { listed, qualifying, size_now, size_after }
 }
 
