@@ -14,6 +14,7 @@ pub data TooLarge {}
 
 pub fn pack(source: [u8]) -> Entry {
   claim if succeeds { unpacks_to(result.archive, source) }
+  claim if succeeds { result.archive.size == packed_size(source) }
 
   // A source is turned away just if it won't parse, and with the parser's own error.
   claim if fails error { parser.parse(source) fails found and error == found }

@@ -1,7 +1,7 @@
 // Says what an entrant would save by cutting each item.
 import ./archive
 import ./codec
-import ./cutting { Span }
+import ./cutting
 import ./items { Item }
 import ./ledger { Ledger }
 import ./parser { Tree }
@@ -15,13 +15,43 @@ pub data Saving { item: Item, bytes: Int }
 pub data Survey { listed: List<Saving>, qualifying: Size, size_now: Size, size_after: Size }
 
 pub fn survey(source: [u8], only: Kind?, top: Size) -> Survey {
+  // A source is turned away just if it won't parse, and with the parser's own error.
+  claim if fails error { parser.parse(source) fails found and error == found }
+  claim if succeeds { result.size_now == archive.packed_size(source) }
+  claim if succeeds {
+    every saving in result.listed {
+      saving.bytes
+        == result.size_now - archive.packed_size(cutting.without(source, saving.item.span))
+    }
+  }
+
+  claim if succeeds and not result.listed.is_empty() {
+    result.size_after == archive.packed_size(
+      cutting.without_all(source, result.listed.map(saving => saving.item.span))
+    )
+  }
+
+  claim if succeeds { result.listed.size == min(top, result.qualifying) }
+
+  // It takes at most N + 3 runs of the encoder, where `pack` takes one of it and one of the
+  // decoder.
+  claim codec.encode.calls.size <= top + 3
+
   (chosen, qualifying) = choose(source, only, top)
   size_now = archive.packed_size(source)
   listed = chosen
-    .map(item => Saving { item, bytes: size_now - size_without(source, [item.span]) })
+    .map(item => Saving {
+      item,
+      bytes: size_now - size_when_cut(cutting.without(source, item.span)),
+    })
     .sorted_by(saving => (-saving.bytes, saving.item.span.start))
   cuts = listed.map(saving => saving.item.span)
-  size_after = if cuts.is_empty() { size_now } else { size_without(source, cuts) }
+  size_after = if cuts.is_empty() {
+    size_now
+  } else {
+    size_when_cut(cutting.without_all(source, cuts))
+  }
+
   Survey { listed, qualifying, size_now, size_after }
 }
 
@@ -49,10 +79,8 @@ fn items_of_kind(tree: Tree, only: Kind?) -> List<Item> {
   }
 }
 
-fn size_without(source: [u8], cuts: [Span]) -> Size {
-  archive.packed_size(cutting.without_all(source, cuts)) catch _ {
-    panic("a cut leaves a source that parses")
-  }
+fn size_when_cut(rest: [u8]) -> Size {
+  archive.packed_size(rest) catch _ { panic("a cut leaves a source that parses") }
 }
 
 fn line_at(source: [u8], offset: Size) -> Int { 1 + source[..offset].count(byte => byte == '\n') }
@@ -75,6 +103,11 @@ fn Survey.conclusion(self, limit: Size?) -> Text {
 
 // A file's name needn't be UTF-8, so this returns bytes.
 pub fn Survey.text(self, file_name: [u8], source: [u8], limit: Size?) -> List<u8> {
+  // The last line says that there are bytes to spare just if its size is within a limit.
+  claim result.ends_with(" to spare.\n")
+    == (limit is some(allowed)
+      and (if @listed.is_empty() { @size_now } else { @size_after }) <= allowed)
+
   var text = List<u8>()
   for saving in @listed {
     item = saving.item

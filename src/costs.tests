@@ -1,3 +1,5 @@
+import ./cutting { Span }
+
 fn size_by_pack(source: [u8], cuts: [Span]) -> Int {
   archive.pack(cutting.without_all(source, cuts)).archive.size
 }

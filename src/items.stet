@@ -3,7 +3,7 @@ import ./cutting { Span, span_of }
 import ./lexer
 import ./parser { Tree }
 import ./tokens { Token }
-import ./usage { Usage }
+import ./usage { Usage, Use }
 
 // An item with no declaration is a comment, or a run of `//` comments.
 pub data Item { span: Span, declaration: Declaration? = none }
@@ -34,15 +34,26 @@ pub fn declarations(tree: Tree) -> List<Item> {
     }
   })
 
-  mark_unused(edit found, Usage.new(usage.find_uses(tree), tree.source), tree.source)
+  mark_unused(edit found, usage.find_uses(tree), tree.source)
   found
 }
 
-fn mark_unused(edit found: [Item], uses: Usage, source: [u8]) {
+// Whether it's a `fn`, `const` or `let` that none of these names, outside it, could mean.
+spec fn Item.is_unused_by(self, uses: [Use], source: [u8]) -> Bool {
+  @declaration
+      is some(Declaration { keyword: :fn_word | :const_word | :let_word, name: some(name), .. })
+    and not any use in uses { use.is_outside(@span) and use.could_mean(name, source) }
+}
+
+fn mark_unused(edit found: [Item], uses: [Use], source: [u8]) {
+  claim every item in found { item.is_unused() == item.is_unused_by(uses, source) }
+
+  summary = Usage.new(uses, source)
   for edit item in found {
-    if edit item.declaration is some(it) and it.name is some(name) {
-      it.is_unused =
-        it.keyword is :fn_word | :const_word | :let_word and not uses.needs(item.span, name, source)
+    if edit item.declaration is some(it) {
+      it.is_unused = it.keyword is :fn_word | :const_word | :let_word
+        and it.name is some(name)
+        and not summary.needs(item.span, name, source)
     }
   }
 }

@@ -117,6 +117,7 @@ spec fn has_refused_input() -> Bool {
     or read_source_or_archive failed Refusal
     or archive.pack failed _
     or archive.unpack failed _
+    or costs.survey failed _
 }
 
 // An output is kept only without `--force`, and only once the input has been accepted.
@@ -132,8 +133,8 @@ spec fn has_kept_output() -> Bool {
   }
 }
 
-spec fn code_for(archive: [u8], contest: Contest) -> u8 {
-  if contest.limit is some(limit) and archive.size > limit { 3 } else { 0 }
+spec fn code_for(archive_size: Int, contest: Contest) -> u8 {
+  if contest.limit is some(limit) and archive_size > limit { 3 } else { 0 }
 }
 
 // Packs programs in Kick, the robot-football language, and keeps every comment.
@@ -329,7 +330,16 @@ fn run(command: Command) -> Exit {
   // The only report that's printed is the one that goes with the exit code.
   claim before io.print_error(text) { last judge returned (judged, _) and text == judged }
   claim before io.write_stdout(bytes) {
-    command is :generate(_) or (last judge returned (judged, _) and bytes == "{judged}\n".bytes)
+    match command {
+      :generate(_) => true
+      :costs(_, _, contest, _) => any costs.Survey.text(survey, _, _, limit) returned text {
+        bytes == text
+          and limit == contest.limit
+          and last costs.survey returned found
+          and identical(survey, found)
+      }
+      else => last judge returned (judged, _) and bytes == "{judged}\n".bytes
+    }
   }
 
   claim Console.print never called  // It can't say that its output was lost.
@@ -338,8 +348,14 @@ fn run(command: Command) -> Exit {
     every judge(_, _) returned judged { result == judged.1 }
   }
 
+  claim if succeeds and command is :costs(input, _, contest, _) {
+    any costs.survey(source, _, _) returned survey {
+      result.code == code_for(survey.size_now, contest) and was_read(input, source)
+    }
+  }
+
   // No command that takes an archive accepts one that's cut short.
-  claim if succeeds and command is not :pack(_, _, _, _, _) {
+  claim if succeeds and command is not :pack(_, _, _, _, _) | :costs(_, _, _, _) {
     (every io.read(_, _) returned bytes { not container.is_cut_short(bytes) })
       and every read_source_or_archive(_, _) returned bytes { not container.is_cut_short(bytes) }
   }
@@ -393,15 +409,19 @@ fn main() -> u8 {
     or any cli.read<Command>(_, _, _, _, _) returned command {
       match command {
         :pack(_, _, contest, _, _) => any io.save(_, saved) returned _ {
-          result == code_for(saved, contest)
+          result == code_for(saved.size, contest)
         }
         :unpack(_, _, _, _) => result == 0 and write_source returned _
         :report(input, contest, _) => any judge(entry, _) returned _ {
-          result == code_for(entry.archive, contest)
+          result == code_for(entry.archive.size, contest)
             and io.write_stdout returned _
             and (was_read(input, entry.archive) or is_archive_of(input, entry.archive))
         }
-        :costs(_, _, _, _) => io.write_stdout returned _
+        :costs(input, _, contest, _) => any costs.survey(source, _, _) returned survey {
+          result == code_for(survey.size_now, contest)
+            and io.write_stdout returned _
+            and was_read(input, source)
+        }
         :generate(_) => result == 0 and io.write_stdout returned _
       }
     }

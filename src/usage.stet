@@ -42,9 +42,42 @@ fn Use.referent(self, source: [u8]) -> Referent {
 // For each thing that's referred to, the stretch from its first use to its last.
 pub type Usage { reaches: Map<Referent, Span> }
 
+pub spec fn Use.is_outside(self, span: Span) -> Bool {
+  @name.start < span.start or @name.end > span.end
+}
+
+spec fn spelling(name: Span, source: [u8]) -> [u8]? { source.slice(name.start, name.end) }
+
+// Whether it refers to the name that's declared there, or is undeclared and spelled like it.
+pub spec fn Use.could_mean(self, declared: Span, source: [u8]) -> Bool {
+  if @declared_at is some(at) {
+    at == declared.start
+  } else {
+    spelling(@name, source) == spelling(declared, source)
+  }
+}
+
+spec fn Use.is_of(self, referent: Referent, source: [u8]) -> Bool {
+  match referent {
+    :declared(at) => @declared_at == at
+    :undeclared(text) => @declared_at is none and spelling(@name, source) == text[..]
+  }
+}
+
+spec fn sums_up(reaches: Map<Referent, Span>, uses: [Use], source: [u8]) -> Bool {
+  every referent: Referent, span: Span {
+    (reaches.get(referent) is some(reach) and not span.contains(reach))
+      == any use in uses { use.is_of(referent, source) and use.is_outside(span) }
+  }
+}
+
 pub fn Usage.new(uses: [Use], source: [u8]) -> Usage {
+  claim sums_up(result.reaches, uses, source)
+
   var reaches = Map<Referent, Span>()
-  for use in uses {
+  for at, use in uses {
+    invariant sums_up(reaches, uses[..at], source)
+
     edit reach = reaches.get_or_insert(use.referent(source), use.name)
     reach = Span { start: min(reach.start, use.name.start), end: max(reach.end, use.name.end) }
   }
