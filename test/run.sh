@@ -101,7 +101,7 @@ expect_exit 0 "$PROGRAM" unpack largest.kpk
 cmp largest.kick out
 
 # A source is read only as far as the bound, so even one with no end is refused.
-for command in 'pack /dev/stdin endless' 'report /dev/stdin'; do
+for command in 'pack /dev/stdin endless' 'report /dev/stdin' 'costs /dev/stdin'; do
   yes | expect_exit 1 timeout 20 "$PROGRAM" $command
   expect_text err '/dev/stdin: the source is larger than'
 done
@@ -114,7 +114,8 @@ done
 
 # Output that can't be written is trouble with a file, whatever the command would have said.
 if [ -w /dev/full ]; then
-  for command in 'report entry --limit 1024' 'report entry --limit 1' 'unpack entry' generate; do
+  for command in 'report entry --limit 1024' 'report entry --limit 1' 'unpack entry' generate \
+      'costs team.kick --limit 1'; do
     expect_exit 2 sh -c "\"\$PROGRAM\" $command > /dev/full"
     expect_text err 'the disk is full'
   done
