@@ -9,6 +9,7 @@ bytes.
     tmp/kickpack pack examples/harbour.kick tmp/entry.kpk --limit 1024
     tmp/kickpack unpack tmp/entry.kpk tmp/restored.kick    # with no second file, it prints
     tmp/kickpack report tmp/entry.kpk --limit 1024         # takes a source too, and saves nothing
+    tmp/kickpack costs examples/harbour.kick --limit 512   # says what to cut, and saves nothing
     tmp/kickpack generate --seed 7 --size 20000 > tmp/team.kick
 
 `report` prints this, and so does `pack`, on standard error:
@@ -36,10 +37,40 @@ If the output is an ordinary file that isn't empty, or a link to one, `pack` rep
 with an archive's first byte, and `unpack` only if it already holds exactly the source. `--force` replaces
 any file but the input.
 
-`pack`, `unpack` and `report` refuse a source of more than `--max-source BYTES`, which is 20,000,000 unless
-it's given. An archive that declares a larger source is refused before any of it is decoded, unless it's
+`pack`, `unpack`, `report` and `costs` refuse a source of more than `--max-source BYTES`, by default
+20,000,000. An archive that declares a larger source is refused before any of it is decoded, unless it's
 damaged, which is reported first. The archive's own size isn't bounded. Raise the option to pack or open
 something larger, but sources of gigabytes aren't supported: they may exhaust memory, or crash the models.
+
+## What to cut
+
+`costs` lists what each declaration of the file or of a player, and each comment, would save if it alone
+were cut. `//` comments that stand alone on consecutive lines are one item. With
+`--only comments --top 3 --limit 512`, it prints this and exits with 3:
+
+    examples/harbour.kick:1-5: saves 82: // Harbour Town Dockers, entry for the s
+    examples/harbour.kick:52-53: saves 31: /* Shoot if it's on, pass if it isn't, a
+    examples/harbour.kick:114-114: saves 25: // Drop deeper when we are winning. TODO
+    Now: 621 bytes, 109 over the limit.
+    With all that is listed cut (3 of 13): 484 bytes, 28 to spare.
+
+`--only` takes `comments`, `declarations` or `unused`. A `fn`, `const` or `let` is unused if no name outside
+it refers to it, or is undeclared and spelled like it. Assigning to it counts, and a field's or an event's
+name doesn't.
+
+If more than `--top N` items qualify (20 unless it's given), it lists the N that the coder spends most on.
+**That choice is an estimate:** an item that's left out may save more, since the first use of a word pays
+for the later ones. The savings themselves are exact, and may be zero or negative. They don't add up, so
+the last line gives the size with all of them cut. To get those sizes, cut as `costs` does:
+
+- If only spaces and tabs precede and follow the item on its lines, delete those lines.
+- Otherwise, if only spaces and tabs follow it on its line, delete it and those before it.
+- Otherwise replace it with one space.
+
+Keep any byte-order mark, and cut several items from the last to the first.
+
+Each listed item takes about half as long as `pack`. So the top 20 take 0.5 s for the example, and a minute
+for 3 MB. For a team of 20 MB, `--top 1` takes a minute and 465 MB.
 
 ## The language, Kick
 
@@ -73,7 +104,7 @@ The whole grammar is at the top of src/grammar.stet, and examples/harbour.kick i
 
 The predictions are mixed in channel.stet. All the models first learn from src/primer.kick, a sample team
 that's built in, so a short entry doesn't start from nothing. container.stet describes the archive,
-and versions.stet the versions of its format.
+and versions.stet the versions of its format. `costs` is in costs.stet, with items, usage and cutting.
 
 | Source | Bytes | Byte frequencies | bzip2 -9 | kickpack | Pack | Unpack |
 |-|-:|-:|-:|-:|-:|-:|
@@ -137,11 +168,22 @@ Proved:
   two symbols for each byte, and two more. It isn't proved that the whole decoder's time and memory are in
   proportion to the declared size.
 - Each command exits with 0 or 3 only once its output is written, which for `pack` is the archive and not
-  the report. `pack` and `report` choose 3 exactly when the archive is over the limit. A command exits
-  with 1 exactly when its input is refused, and with 2 only for a wrong command line, for trouble with a
-  file, or to keep an output. It keeps one only without `--force`, and once it has accepted the input.
+  the report. `pack`, `report` and `costs` choose 3 exactly when the archive is over the limit. A command
+  exits with 1 exactly when its input is refused, and with 2 only for a wrong command line, for trouble
+  with a file, or to keep an output. It keeps one only without `--force`, and once it has accepted the
+  input.
 - The report ends by saying that there are bytes to spare exactly when the archive is within a limit, and
   the packed sizes of its parts add up to the archive's size. How they're split and printed is only tested.
+- Each size and saving that `costs` works out is what `pack` gives for the source after that cut. Its last
+  line says that there are bytes to spare exactly when that size is within a limit. It lists N items, or
+  all that qualify, and runs the encoder at most N + 3 times. Finding, choosing and ordering the items, and
+  how they and the numbers are printed, are only tested.
+- Cutting one item takes nothing else but spacing, and never runs its neighbours together. That what's left
+  parses is checked on every run. That a cut follows the three rules above, and that every other token and
+  comment stays as it was, alone or with other cuts, are only tested.
+- Given what each name refers to, a declaration is marked unused exactly when the rule above says so.
+  Finding what they refer to is only tested, against a second reading of the rules of scope, and so is that
+  cutting what's unused changes none of that.
 
 Only tested:
 - Archives of version 1 still open, and the same source still packs to the same bytes of version 2.
