@@ -1,9 +1,10 @@
 # Notes
 
 ## Open questions about the spec
-- **Is a built-in name "undeclared", when `costs` decides what's unused?** I took it that it is, since the
-  source doesn't declare it. So a `fn shoot` isn't marked unused if `shoot` is called above it, though that
-  call may mean the contest's own. The other reading could tell someone to cut a function that they call.
+- **Should `--backup` replace a `.bak` file that isn't an archive, without `--force`?** You asked not to need
+  `--force` for the earlier backup, but rule 9 forbids this, and `team.bak` may be an editor's copy of your
+  source. So I kept rule 9: `pack` exits with 2 and changes nothing. A backup of an archive never needs
+  `--force`. But once `--force --backup` has kept something else, replacing that backup needs `--force` too.
 
 ## Rules that must always hold
 1. Unpacking gives me back my file exactly, with every comment and blank line, even where names are
@@ -27,6 +28,9 @@
 12. A cut leaves a source that parses, with every other token and comment as it was.
 13. Cutting what's marked unused never changes what any remaining name refers to.
 14. `costs` writes no file, and takes no longer than N + 2 runs of `pack`, however many items there are.
+15. Whenever `pack --backup` changes an ordinary file at ARCHIVE that wasn't empty, the backup then holds its
+    old contents, byte for byte.
+16. Without `--backup`, `pack` does just what it did before there was one.
 
 ## Other rules
 - `--limit` has no default. It's compared with the whole archive, header and checksum included.
@@ -55,3 +59,13 @@
 - For `costs`, a CR with no LF after it is neither a blank nor the end of a line.
 - In a label, the control characters are U+0000 to U+001F and U+007F to U+009F. The file's name is
   printed as it was typed.
+- A built-in name counts as undeclared when `costs` decides what's unused, so a `fn shoot` isn't marked if
+  `shoot` is called above it. The owner has settled that.
+- `--backup` doesn't stand in for `--force` when ARCHIVE isn't an archive.
+- When a backup is due, `pack` exits with 2, even with `--force`, if the backup is the source (rule 5), or if
+  it isn't an ordinary file or a symbolic link makes it the same file as ARCHIVE (rule 15). Any other link
+  at its name is followed. When none is due, its name isn't looked at.
+- Only a lower-case `.kpk` is replaced, so `entry.KPK` is kept as `entry.KPK.bak`.
+- A new backup gets ARCHIVE's permissions, less the umask. One that's replaced keeps its own.
+- The backup is saved first. If ARCHIVE then can't be saved, both hold the old entry, and the earlier backup
+  is gone.
