@@ -13,7 +13,7 @@ import ./syntax_error { SyntaxError }
 
 // All that `pack` saves is the archive of its input, in the file that was named for that.
 claim before io.save(path, bytes) {
-  any cli.read<Command>(_, _, _, _, _) returned :pack(input, output, _, _, _) {
+  any cli.read<Command>(_, _, _, _, _) returned :pack(input, output, _, _, _, _) {
     path == output.path() and spares(input, output) and is_archive_of(input, bytes)
   }
 }
@@ -27,7 +27,7 @@ claim before write_source(destination, bytes) {
 
 // Unless it's forced to, `pack` replaces nothing but an archive.
 claim before io.save(_, _) {
-  any cli.read<Command>(_, _, _, _, _) returned :pack(_, output, _, saving, _) {
+  any cli.read<Command>(_, _, _, _, _) returned :pack(_, output, _, saving, _, _) {
     saving.force or has_nothing_to_lose(output) or every contents: List<u8> {
       if io.holds(output.path().display(), contents) { contents.is_empty() or contents[0] == 0xfb }
     }
@@ -58,8 +58,10 @@ claim never uses files except [
   io.read,
   io.is_same_file,
   io.stat,
+  io.stat_no_follow,
   io.reader,
   io.Reader.fill,
+  io.copy_file,
   io.save,
   io.save_or_print,
 ]
@@ -83,7 +85,7 @@ spec fn has_nothing_to_lose(output: cli.File) -> Bool {
 spec fn is_allowed(source_size: Int) -> Bool {
   any cli.read<Command>(_, _, _, _, _) returned command {
     match command {
-      :pack(_, _, _, _, bound) | :unpack(_, _, _, bound) => source_size <= bound.max_source
+      :pack(_, _, _, _, _, bound) | :unpack(_, _, _, bound) => source_size <= bound.max_source
       :report(_, _, bound) | :costs(_, _, _, bound) => source_size <= bound.max_source
       :generate(_) => false
     }
@@ -124,7 +126,7 @@ spec fn has_refused_input() -> Bool {
 spec fn has_kept_output() -> Bool {
   any cli.read<Command>(_, _, _, _, _) returned command {
     match command {
-      :pack(_, _, _, saving, _) =>
+      :pack(_, _, _, saving, _, _) =>
         not saving.force and archive.pack returned _ and check_replaces_archive failed _
       :unpack(_, _, saving, _) =>
         not saving.force and archive.unpack returned _ and check_changes_nothing failed _
@@ -140,7 +142,7 @@ spec fn code_for(archive_size: Int, contest: Contest) -> u8 {
 // Packs programs in Kick, the robot-football language, and keeps every comment.
 type Command =
   // pack a source, and report on it
-  | pack(source: cli.File, archive: cli.File, Contest, Saving, Bound)
+  | pack(source: cli.File, archive: cli.File, Contest, Saving, Keeping, Bound)
   | unpack(archive: cli.File, source: cli.File?, Saving, Bound)  // restore a source, or print it
   | report(file: cli.File, Contest, Bound)  // say where the bytes of a source or an archive go
   | costs(source: cli.File, Listing, Contest, Bound)  // say what cutting each item would save
@@ -152,6 +154,10 @@ data Contest {
 
 data Saving {
   force: Bool,  // replace the output, whatever it holds
+}
+
+data Keeping {
+  backup: Bool,  // keep what ARCHIVE held, in a .bak file beside it
 }
 
 data Bound {
@@ -171,6 +177,7 @@ data Generate {
 Command is cli.Cli
 Contest is cli.Cli { limit as "--limit BYTES" }
 Saving is cli.Cli
+Keeping is cli.Cli
 Bound is cli.Cli { max_source as "--max-source BYTES" }
 Listing is cli.Cli { top as "--top N", only as "--only KIND" }
 Generate is cli.Cli { size as "--size BYTES" }
@@ -188,6 +195,9 @@ data OutputIsInput {}
 
 // An output that only `--force` would replace, and why.
 data OutputKept { reason: Text }
+
+// A backup that can't be made even with `--force`, and why.
+data BackupUnfit { name: Text, reason: Text }
 
 fn check_apart(input: cli.File, output: cli.File?) {
   if output is some(file) and io.is_same_file(input.path(), file.path()) { fail OutputIsInput {} }
@@ -275,30 +285,74 @@ fn unpacked(file: cli.File, bytes: [u8], bound: Bound) -> Entry {
 const standard_streams = ["/dev/stdout", "/dev/stderr", "/dev/fd/1", "/dev/fd/2"]
 
 // Returns the start of what would be lost by writing to `output`, up to `count` bytes.
-fn bytes_at_risk(output: cli.File, count: Size) -> List<u8> {
-  if standard_streams.has(output.text()) { return [] }
-  {
-    stat = io.stat(output.path()) else return []
-    if stat.kind != :file or stat.size == 0 { return [] }
-    var reader = io.reader(output.path())
-    _ = reader.fill(count)
-    copy reader.buffered().first_items(count)
-  } catch error {
-    fail OutputKept { reason: "{error.unquoted()}, so it can't be checked" }
-  }
+fn bytes_at_risk(output: Path, count: Size) -> List<u8> {
+  if standard_streams.has(output.display()) { return [] }
+  stat = io.stat(output) else return []
+  if stat.kind != :file or stat.size == 0 { return [] }
+  var reader = io.reader(output)
+  _ = reader.fill(count)
+  copy reader.buffered().first_items(count)
 }
 
-fn check_replaces_archive(output: cli.File) {
-  if not container.could_be_archive(bytes_at_risk(output, 1)) {
-    fail OutputKept { reason: "{output.text()} isn't an archive" }
+// Whether writing `bytes` to `output` would lose something that it holds.
+fn would_lose(output: Path, bytes: [u8]) -> Bool {
+  at_risk = bytes_at_risk(output, bytes.size + 1)
+  not at_risk.is_empty() and at_risk != bytes
+}
+
+fn unchecked(error: io.Error) -> OutputKept {
+  OutputKept { reason: "{error.unquoted()}, so it can't be checked" }
+}
+
+fn check_replaces_archive(output: Path) {
+  at_risk = bytes_at_risk(output, 1) catch error { fail unchecked(error) }
+  if not container.could_be_archive(at_risk) {
+    fail OutputKept { reason: "{output.display()} isn't an archive" }
   }
 }
 
 fn check_changes_nothing(output: cli.File, source: [u8]) {
-  at_risk = bytes_at_risk(output, source.size + 1)
-  if not at_risk.is_empty() and at_risk != source {
+  differs = would_lose(output.path(), source) catch error { fail unchecked(error) }
+  if differs {
     fail OutputKept { reason: "{output.text()} differs from the source in the archive" }
   }
+}
+
+fn backup_path(output: cli.File) -> Path {
+  name = output.setting()
+  if not name.ends_with(".kpk") { return "{name}.bak" }
+
+  // `with_extension` won't do, since it finds no extension in a file that's named just `.kpk`.
+  parts = name.split_settings(".kpk")
+  var stem = parts[0]
+  for part in parts[1..parts.size - 1] { stem = "{stem}.kpk{part}" }
+  backup: system.Setting = "{stem}.bak"  // The stem may be empty, so it can't begin a Path.
+  "{backup}"
+}
+
+fn is_link(path: Path) -> Bool { io.stat_no_follow(path) is some(stat) and stat.kind == :link }
+
+// Returns why `backup` is no place to keep what `output` holds, or none if it will do.
+fn backup_obstacle(input: Path, output: Path, backup: Path) -> Text? {
+  if io.is_same_file(input, backup) { return "would replace the input" }
+  if io.stat(backup) is some(stat) and stat.kind != :file { return "isn't an ordinary file" }
+
+  // A save follows a symbolic link, but it parts two hard links.
+  if io.is_same_file(output, backup) and (is_link(output) or is_link(backup)) {
+    return "is the same file as the archive"
+  }
+
+  none
+}
+
+fn back_up(input: cli.File, output: cli.File, saving: Saving) {
+  backup = backup_path(output)
+  if backup_obstacle(input.path(), output.path(), backup) is some(reason) {
+    fail BackupUnfit { name: backup.display(), reason }
+  }
+
+  if not saving.force { check_replaces_archive(backup) }
+  io.copy_file(output.path(), backup)
 }
 
 fn write_source(output: cli.File?, source: [u8]) {
@@ -355,16 +409,18 @@ fn run(command: Command) -> Exit {
   }
 
   // No command that takes an archive accepts one that's cut short.
-  claim if succeeds and command is not :pack(_, _, _, _, _) | :costs(_, _, _, _) {
+  claim if succeeds and command is not :pack(_, _, _, _, _, _) | :costs(_, _, _, _) {
     (every io.read(_, _) returned bytes { not container.is_cut_short(bytes) })
       and every read_source_or_archive(_, _) returned bytes { not container.is_cut_short(bytes) }
   }
 
   match command {
-    :pack(input, output, contest, saving, bound) => {
+    :pack(input, output, contest, saving, keeping, bound) => {
       check_apart(input, output)
       entry = packed(input, read_source(input, bound))
-      if not saving.force { check_replaces_archive(output) }
+      needs_backup = keeping.backup and would_lose(output.path(), entry.archive)
+      if not saving.force { check_replaces_archive(output.path()) }
+      if needs_backup { back_up(input, output, saving) }
       io.save(output.path(), entry.archive)
       (text, exit) = judge(entry, contest)
       io.print_error(text)  // The archive may be going to standard output.
@@ -408,7 +464,7 @@ fn main() -> u8 {
     or cli.read<Command> failed _
     or any cli.read<Command>(_, _, _, _, _) returned command {
       match command {
-        :pack(_, _, contest, _, _) => any io.save(_, saved) returned _ {
+        :pack(_, _, contest, _, _, _) => any io.save(_, saved) returned _ {
           result == code_for(saved.size, contest)
         }
         :unpack(_, _, _, _) => result == 0 and write_source returned _
@@ -445,6 +501,10 @@ fn main() -> u8 {
       OutputKept(kept) => io.report(
         Exit.cannot_run.code,
         "kickpack: {system.unquoted_line(kept.reason)}; give --force to replace it",
+      )
+      BackupUnfit(unfit) => io.report(
+        Exit.cannot_run.code,
+        system.unquoted_line("kickpack: the backup {unfit.name} {unfit.reason}"),
       )
       io.Error(error) => io.report(Exit.cannot_run.code, "kickpack: {error}")
     }

@@ -446,3 +446,127 @@ test "costs refuses a source as pack does" with scenarios {
     expect run_command("costs big.kick --only players").exit_code == 2
   })
 }
+
+// These begin as an archive does, which is all that `pack` asks of what it replaces.
+const previous: List<u8> = [0xfb, 1]
+const earlier: List<u8> = [0xfb, 2]
+
+test "--backup goes back one step, though I pack twice or pack a bad source" with scenarios {
+  fitted = "team \"Rovers\";\non tick() \{ shoot(their_goal.center, 1.0); }\n"
+  over = "// Quentin wants a zigzag before every shot.\n{fitted}"
+  with_tool(() => {
+    write_file("a.kick", fitted)
+    write_file("b.kick", over)
+    write_file("bad.kick", "let a = ;\n")
+    for (command, exit_code, stdout, error) in [
+      ("pack a.kick e.kpk --backup --limit 25", 0, "", ""),
+      ("unpack e.bak", 2, "", "e.bak"),
+      ("pack b.kick e.kpk --backup --limit 25", 3, "", ""),
+      ("pack b.kick e.kpk --backup", 0, "", ""),
+      ("pack bad.kick e.kpk --backup", 1, "", "bad.kick:1:9:"),
+      ("unpack e.bak", 0, fitted, ""),
+      ("pack a.kick e.kpk --backup", 0, "", ""),
+      ("unpack e.bak", 0, over[..], ""),
+    ] {
+      outcome = run_command(command)
+      expect outcome.exit_code == exit_code and outcome.stdout == stdout
+      expect outcome.stderr.contains(error)
+    }
+  })
+}
+
+test "the backup has .bak in place of a final .kpk, or added" with scenarios {
+  with_tool(() => {
+    io.make_folders("out.kpk")
+    for (name, backup) in [
+      ("out.kpk/entry.kpk", "out.kpk/entry.bak"),
+      ("out.kpk/e", "out.kpk/e.bak"),
+      ("out.kpk/.kpk", "out.kpk/.bak"),
+      (".kpk", ".bak"),
+      ("entry", "entry.bak"),
+      ("e.kpk.kpk", "e.kpk.bak"),
+      ("e.kpk2", "e.kpk2.bak"),
+      ("e.KPK", "e.KPK.bak"),
+      ("e.bak", "e.bak.bak"),
+    ] {
+      write_file(name, previous)
+      expect run_command("pack team.kick {name} --backup").exit_code == 0
+      expect read_file_bytes(backup) == previous
+    }
+  })
+}
+
+fn set_file(name: Str, contents: List<u8>?) {
+  if contents is some(bytes) { write_file(name, bytes) } else { io.remove("./{name}") }
+}
+
+test "pack keeps to the rules for backups, whatever the two files hold" with scenarios {
+  set_time_limit(120s)
+  entry = archive.pack(team).archive
+  notes = copy "notes".bytes
+  outputs: List<List<u8>?> = [none, [], entry, entry + [0], copy entry[..9], previous, notes]
+  backups: List<List<u8>?> = [none, [], earlier, notes]
+  options = each("", "--force", "--backup", "--backup --force")
+  with_tool(() => {
+    reported = run_command("report team.kick").stdout
+    for output in outputs {
+      for backup in backups {
+        set_file("e.kpk", output)
+        set_file("e.bak", backup)
+        outcome = run_command("pack team.kick e.kpk {options}")
+        files = (read_file_bytes("e.kpk"), read_file_bytes("e.bak"))
+
+        is_due = options.contains("--backup") and output is some([_, ..]) and output != entry
+        if not options.contains("--force") and (output == notes or (is_due and backup == notes)) {
+          kept = if output == notes { "e.kpk" } else { "e.bak" }
+          message = "kickpack: {kept} isn't an archive; give --force to replace it\n"
+          expect outcome == CommandResult { exit_code: 2, stderr: message }
+          expect files == (output, backup)
+        } else {
+          expect outcome == CommandResult { stderr: reported }
+          expect files.0 == entry and files.1 == if is_due { output } else { backup }
+        }
+      }
+    }
+  })
+}
+
+// Checks that e.kpk, which holds `previous`, isn't packed over with or without `--force`.
+fn check_no_backup(input: Str, message: Str) {
+  for options in ["--backup", "--backup --force"] {
+    expect run_command("pack {input} e.kpk {options}")
+      == CommandResult { exit_code: 2, stderr: "kickpack: {message}\n" }
+  }
+
+  file_details.chmod("e.kpk", 0o600)
+  expect io.read("e.kpk") == previous
+}
+
+test "an archive that can't be read, or a backup that can't be written, is named" with scenarios {
+  (name, mode) = each(("e.kpk", 0o200), ("e.bak", 0o400))
+  with_tool(() => {
+    write_file("e.kpk", previous)
+    write_file("e.bak", earlier)
+    file_details.chmod("./{name}", mode)
+    check_no_backup("team.kick", "\"{name}\": access is denied")
+    expect read_file_bytes("e.bak") == earlier
+  })
+}
+
+test "a backup never replaces the source" with scenarios {
+  with_tool(() => {
+    write_file("e.bak", team)
+    expect run_command("pack e.bak e.kpk --backup").exit_code == 0  // There's nothing to keep yet.
+    write_file("e.kpk", previous)
+    check_no_backup("./e.bak", "the backup e.bak would replace the input")
+    expect read_file("e.bak") == team
+  })
+}
+
+test "a backup that's a folder is refused" with scenarios {
+  with_tool(() => {
+    write_file("e.kpk", previous)
+    io.make_folders("e.bak")
+    check_no_backup("team.kick", "the backup e.bak isn't an ordinary file")
+  })
+}

@@ -1,0 +1,118 @@
+#!/bin/sh
+# Tests `$PROGRAM pack --backup` on real links, devices and folders. It runs in an empty folder.
+set -eu
+
+# Packs team.kick with these arguments, and checks the exit code. The messages go in the file err.
+pack() {
+  expected_code=$1
+  shift
+  code=0
+  timeout 60 "$PROGRAM" pack ../team.kick "$@" --backup 2> err || code=$?
+  if [ "$code" != "$expected_code" ]; then
+    echo "$scene: expected exit code $expected_code, but got $code: $(cat err)" >&2
+    exit 1
+  fi
+}
+
+# Moves to a new folder, where the named file holds the previous entry.
+begin() {
+  scene=$1
+  mkdir "../$scene"
+  cd "../$scene"
+  cp ../previous "$2"
+}
+
+expect_refusal() {
+  pack 2 e.kpk
+  pack 2 e.kpk --force
+  grep -qF -- "$1" err || { echo "$scene: expected '$1', but got: $(cat err)"; exit 1; }
+  cmp e.kpk ../previous
+}
+
+echo 'let a = 1;' > team.kick
+"$PROGRAM" pack team.kick previous 2> err
+echo 'let b = 2;' > team.kick
+"$PROGRAM" pack team.kick new 2> err
+mkdir elsewhere
+cd elsewhere
+
+begin outside_the_working_folder ../elsewhere/e.kpk
+pack 0 "$PWD/../elsewhere/e.kpk"
+cmp ../elsewhere/e.bak ../previous
+
+latin=$(printf 'caf\351')
+begin not_utf8 "$latin.kpk"
+pack 0 "$latin.kpk"
+cmp "$latin.bak" ../previous
+
+begin private e.kpk
+chmod 600 e.kpk
+pack 0 e.kpk
+ls -l e.bak | grep -q '^-rw-------'
+
+# The backup is named after the link, and holds the bytes that it led to.
+begin archive_is_a_link ../elsewhere/real.kpk
+ln -s ../elsewhere/real.kpk e.kpk
+pack 0 e.kpk
+test -L e.kpk
+test ! -L e.bak
+test ! -e ../elsewhere/real.bak
+cmp e.bak ../previous
+cmp ../elsewhere/real.kpk ../new
+
+begin backup_is_a_link e.kpk
+ln -s ../elsewhere/kept e.bak
+pack 0 e.kpk
+cmp ../elsewhere/kept ../previous
+
+begin hard_link e.kpk
+ln e.kpk e.bak
+pack 0 e.kpk
+cmp e.bak ../previous
+cmp e.kpk ../new
+
+# None of these would hold the old entry afterwards.
+begin backup_leads_to_archive e.kpk
+ln -s e.kpk e.bak
+expect_refusal 'e.bak is the same file as the archive'
+
+begin archive_leads_to_backup e.bak
+ln -s e.bak e.kpk
+expect_refusal 'e.bak is the same file as the archive'
+
+begin backup_leads_to_device e.kpk
+ln -s /dev/null e.bak
+expect_refusal "e.bak isn't an ordinary file"
+
+begin backup_is_a_pipe e.kpk
+mkfifo e.bak
+expect_refusal "e.bak isn't an ordinary file"
+
+for target in /dev/stderr e.bak missing/file; do
+  begin "backup_leads_to_$(basename $target)" e.kpk
+  ln -s $target e.bak
+  expect_refusal e.bak
+done
+
+begin backup_leads_to_source e.kpk
+ln -s ../team.kick e.bak
+expect_refusal 'e.bak would replace the input'
+test "$(cat ../team.kick)" = 'let b = 2;'
+
+# A device has no backup, and nor has a standard stream that has been sent to a file.
+begin device e.bak
+ln -s /dev/null e.kpk
+pack 0 e.kpk
+pack 0 /dev/null
+cmp e.bak ../previous
+
+begin stream log
+pack 0 /dev/fd/1 >> log
+cat ../previous ../new | cmp - log
+
+# What's kept isn't a source, so --max-source doesn't bound it.
+begin large e.kpk
+head -c 30000000 /dev/zero >> e.kpk
+sum=$(cksum < e.kpk)
+pack 0 e.kpk
+test "$(cksum < e.bak)" = "$sum"
