@@ -570,3 +570,21 @@ test "a backup that's a folder is refused" with scenarios {
     check_no_backup("team.kick", "the backup e.bak isn't an ordinary file")
   })
 }
+
+test "whatever fails, the previous entry is in ARCHIVE or in the backup" with scenarios {
+  set_time_limit(120s)
+  with_tool(() => {
+    write_file("e.kpk", previous)
+    write_file("e.bak", earlier)
+    outcome = simulate(() => run_command("pack team.kick e.kpk --backup"))
+    scenarios.power_loss()
+    (output, backup) = (read_file_bytes("e.kpk"), read_file_bytes("e.bak"))
+    expect backup == previous or (backup == earlier and output == previous)
+
+    // Packing again finishes the job.
+    expect run_command("pack team.kick e.kpk --backup").exit_code == 0
+    expect read_file_bytes("e.bak") == previous
+    expect run_command("unpack e.kpk").stdout == team
+    expect output == read_file_bytes("e.kpk") or (output == previous and outcome.exit_code != 0)
+  })
+}
