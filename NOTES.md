@@ -69,3 +69,5 @@
 - A new backup gets ARCHIVE's permissions, less the umask. One that's replaced keeps its own.
 - The backup is saved first. If ARCHIVE then can't be saved, both hold the old entry, and the earlier backup
   is gone.
+- Runs of `pack --backup` whose ARCHIVEs are named in the same folder take turns to save, by a lock on that
+  folder. If it can't be locked, they go ahead without.

@@ -61,6 +61,7 @@ claim never uses files except [
   io.stat_no_follow,
   io.reader,
   io.Reader.fill,
+  io.lock,
   io.copy_file,
   io.save,
   io.save_or_print,
@@ -345,6 +346,18 @@ fn backup_obstacle(input: Path, output: Path, backup: Path) -> Text? {
   none
 }
 
+// Waits for any other `pack --backup` in the same folder, which could otherwise save an entry
+// between our backup and our save. A folder that can't be locked is used without, and if it can't
+// be used at all, a later step names the file.
+fn take_turn(output: cli.File) -> io.Lock? {
+  io.lock("{output.setting().parent_folder()}/") catch io.Error {
+    reason: :missing | :not_folder | :invalid | :denied | :read_only | :unsupported,
+    ..,
+  } {
+    return none
+  }
+}
+
 fn back_up(input: cli.File, output: cli.File, saving: Saving) {
   backup = backup_path(output)
   if backup_obstacle(input.path(), output.path(), backup) is some(reason) {
@@ -418,6 +431,7 @@ fn run(command: Command) -> Exit {
     :pack(input, output, contest, saving, keeping, bound) => {
       check_apart(input, output)
       entry = packed(input, read_source(input, bound))
+      _turn = if keeping.backup { take_turn(output) } else { none }
       needs_backup = keeping.backup and would_lose(output.path(), entry.archive)
       if not saving.force { check_replaces_archive(output.path()) }
       if needs_backup { back_up(input, output, saving) }

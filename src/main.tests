@@ -553,6 +553,20 @@ test "an archive that can't be read, or a backup that can't be written, is named
   })
 }
 
+test "if the archive's folder can't be used, the archive is named" with scenarios {
+  with_tool(() => {
+    io.make_folders("closed")
+    write_file("closed/e.kpk", previous)
+    file_details.chmod("closed", 0)
+    for name in ["closed/e.kpk", "missing/e.kpk", "old/e.kpk"] {
+      outcome = run_command("pack team.kick {name} --backup")
+      expect outcome.exit_code == 2 and outcome.stderr.contains(name)
+    }
+
+    expect read_file("missing") is none
+  })
+}
+
 test "a backup never replaces the source" with scenarios {
   with_tool(() => {
     write_file("e.bak", team)
@@ -586,5 +600,14 @@ test "whatever fails, the previous entry is in ARCHIVE or in the backup" with sc
     expect read_file_bytes("e.bak") == previous
     expect run_command("unpack e.kpk").stdout == team
     expect output == read_file_bytes("e.kpk") or (output == previous and outcome.exit_code != 0)
+  })
+}
+
+test "two packs at once each keep what they replace" with scenarios {
+  set_time_limit(120s)
+  with_tool(() => {
+    write_file("other.kick", "let a = 1;\n")
+    if each(true, false) { write_file("e.kpk", previous) }
+    scenarios.check_concurrent("pack team.kick e.kpk --backup", "pack other.kick ./e.kpk --backup")
   })
 }
