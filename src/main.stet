@@ -1,7 +1,7 @@
 // The kickpack command. This is the only module that reads or writes anything.
 import cli
 import io
-import system
+import system { Setting }
 import ./archive { Entry }
 import ./codec
 import ./container
@@ -286,17 +286,17 @@ fn unpacked(file: cli.File, bytes: [u8], bound: Bound) -> Entry {
 const standard_streams = ["/dev/stdout", "/dev/stderr", "/dev/fd/1", "/dev/fd/2"]
 
 // Returns the start of what would be lost by writing to `output`, up to `count` bytes.
-fn bytes_at_risk(output: Path, count: Size) -> List<u8> {
-  if standard_streams.has(output.display()) { return [] }
-  stat = io.stat(output) else return []
+fn bytes_at_risk(output: Setting, count: Size) -> List<u8> {
+  if standard_streams.has(output) { return [] }
+  stat = io.stat("{output}") else return []
   if stat.kind != :file or stat.size == 0 { return [] }
-  var reader = io.reader(output)
+  var reader = io.reader("{output}")
   _ = reader.fill(count)
   copy reader.buffered().first_items(count)
 }
 
 // Whether writing `bytes` to `output` would lose something that it holds.
-fn would_lose(output: Path, bytes: [u8]) -> Bool {
+fn would_lose(output: Setting, bytes: [u8]) -> Bool {
   at_risk = bytes_at_risk(output, bytes.size + 1)
   not at_risk.is_empty() and at_risk != bytes
 }
@@ -305,21 +305,21 @@ fn unchecked(error: io.Error) -> OutputKept {
   OutputKept { reason: "{error.unquoted()}, so it can't be checked" }
 }
 
-fn check_replaces_archive(output: Path) {
+fn check_replaces_archive(output: Setting) {
   at_risk = bytes_at_risk(output, 1) catch error { fail unchecked(error) }
   if not container.could_be_archive(at_risk) {
-    fail OutputKept { reason: "{output.display()} isn't an archive" }
+    fail OutputKept { reason: "{output} isn't an archive" }
   }
 }
 
 fn check_changes_nothing(output: cli.File, source: [u8]) {
-  differs = would_lose(output.path(), source) catch error { fail unchecked(error) }
+  differs = would_lose(output.setting(), source) catch error { fail unchecked(error) }
   if differs {
     fail OutputKept { reason: "{output.text()} differs from the source in the archive" }
   }
 }
 
-fn backup_path(output: cli.File) -> Path {
+fn backup_name(output: cli.File) -> Setting {
   name = output.setting()
   if not name.ends_with(".kpk") { return "{name}.bak" }
 
@@ -327,8 +327,7 @@ fn backup_path(output: cli.File) -> Path {
   parts = name.split_settings(".kpk")
   var stem = parts[0]
   for part in parts[1..parts.size - 1] { stem = "{stem}.kpk{part}" }
-  backup: system.Setting = "{stem}.bak"  // The stem may be empty, so it can't begin a Path.
-  "{backup}"
+  "{stem}.bak"
 }
 
 fn is_link(path: Path) -> Bool { io.stat_no_follow(path) is some(stat) and stat.kind == :link }
@@ -359,13 +358,13 @@ fn take_turn(output: cli.File) -> io.Lock? {
 }
 
 fn back_up(input: cli.File, output: cli.File, saving: Saving) {
-  backup = backup_path(output)
-  if backup_obstacle(input.path(), output.path(), backup) is some(reason) {
-    fail BackupUnfit { name: backup.display(), reason }
+  backup = backup_name(output)
+  if backup_obstacle(input.path(), output.path(), "{backup}") is some(reason) {
+    fail BackupUnfit { name: "{backup}", reason }
   }
 
   if not saving.force { check_replaces_archive(backup) }
-  io.copy_file(output.path(), backup)
+  io.copy_file(output.path(), "{backup}")
 }
 
 fn write_source(output: cli.File?, source: [u8]) {
@@ -432,8 +431,8 @@ fn run(command: Command) -> Exit {
       check_apart(input, output)
       entry = packed(input, read_source(input, bound))
       _turn = if keeping.backup { take_turn(output) } else { none }
-      needs_backup = keeping.backup and would_lose(output.path(), entry.archive)
-      if not saving.force { check_replaces_archive(output.path()) }
+      needs_backup = keeping.backup and would_lose(output.setting(), entry.archive)
+      if not saving.force { check_replaces_archive(output.setting()) }
       if needs_backup { back_up(input, output, saving) }
       io.save(output.path(), entry.archive)
       (text, exit) = judge(entry, contest)

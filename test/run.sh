@@ -70,6 +70,10 @@ test "$(cat other.kick)" = 'let a = 1;'
 expect_exit 0 "$PROGRAM" unpack entry /dev/fd/3 3> fresh
 cmp fresh team.kick
 
+# A name is judged, and printed, as it was typed.
+expect_exit 2 sh -c '"$PROGRAM" pack team.kick /dev/./stdout >> other.kick'
+expect_text err "/dev/./stdout isn't an archive"
+
 # A file that's saved while the command is at work is kept too. The pipe holds the command up.
 for pair in 'pack team.kick' 'unpack entry'; do
   set -- $pair
