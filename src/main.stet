@@ -28,9 +28,7 @@ claim before write_source(destination, bytes) {
 // Unless it's forced to, `pack` replaces nothing but an archive.
 claim before io.save(_, _) {
   any cli.read<Command>(_, _, _, _, _) returned :pack(_, output, _, saving, _, _) {
-    saving.force or has_nothing_to_lose(output) or every contents: List<u8> {
-      if io.holds(output.path().display(), contents) { contents.is_empty() or contents[0] == 0xfb }
-    }
+    saving.force or loses_only_an_archive(Output(output))
   }
 }
 
@@ -38,11 +36,59 @@ claim before io.save(_, _) {
 claim before write_source(destination, bytes) {
   any cli.read<Command>(_, _, _, _, _) returned :unpack(_, _, saving, _) {
     if destination is some(output) {
-      saving.force or has_nothing_to_lose(output) or every contents: List<u8> {
+      saving.force or has_nothing_to_lose(Output(output)) or every contents: List<u8> {
         if io.holds(output.path().display(), contents) { contents.is_empty() or contents == bytes }
       }
     }
   }
+}
+
+// With `--backup`, a file is saved over only once it has been copied, unless that loses nothing.
+claim before io.save(_, bytes) {
+  any cli.read<Command>(_, _, _, _, _) returned :pack(_, output, _, _, keeping, _) {
+    not keeping.backup or is_backed_up(output, bytes)
+  }
+}
+
+// Only `--backup` copies anything: the output, before it's replaced, and never onto the input.
+claim before io.copy_file(from, to) {
+  any cli.read<Command>(_, _, _, _, _) returned :pack(input, output, _, _, keeping, _) {
+    keeping.backup
+      and from == output.path()
+      and to == backup_of(output).path
+      and io.is_same_file(input.path(), to) returned false
+      and io.save never called
+  }
+}
+
+// The copy isn't lost in a device, or to the save that follows it.
+claim before io.copy_file(from, to) {
+  (any io.stat(path) returned found {
+    path == to and if found is some(stat) { stat.kind == :file }
+  }) and (io.is_same_file(from, to) returned false or (was_no_link(from) and was_no_link(to)))
+}
+
+// The earlier backup is never lost to an empty file, or to a copy of the new entry.
+claim before io.copy_file(from, _) {
+  any archive.pack(_) returned entry {
+    every contents: List<u8> {
+      if io.holds(from.display(), contents) {
+        not contents.is_empty() and contents != entry.archive
+      }
+    }
+  }
+}
+
+// Unless it's forced to, a backup replaces nothing but an archive either.
+claim before io.copy_file(_, _) {
+  any cli.read<Command>(_, _, _, _, _) returned :pack(_, output, _, saving, _, _) {
+    saving.force or loses_only_an_archive(backup_of(output))
+  }
+}
+
+// Only `--backup` takes a lock.
+claim before io.Folder.lock(_) {
+  any cli.read<Command>(_, _, _, _, _) returned :pack(_, _, _, _, keeping, _) { keeping.backup }
 }
 
 // No source that's larger than `--max-source` is parsed, decoded or written.
@@ -61,7 +107,8 @@ claim never uses files except [
   io.stat_no_follow,
   io.reader,
   io.Reader.fill,
-  io.lock,
+  io.Folder.open_to_edit,
+  io.Folder.lock,
   io.copy_file,
   io.save,
   io.save_or_print,
@@ -75,12 +122,39 @@ spec fn spares(input: cli.File, output: cli.File?) -> Bool {
   }
 }
 
+spec fn is_stream(name: Str) -> Bool {
+  name is "/dev/stdout" | "/dev/stderr" | "/dev/fd/1" | "/dev/fd/2"
+}
+
+spec fn holds_nothing(found: io.Stat?) -> Bool {
+  if found is some(stat) { stat.kind != :file or stat.size == 0 }
+}
+
 // Whether it's a standard stream, or was last seen to be missing, empty or not an ordinary file.
-spec fn has_nothing_to_lose(output: cli.File) -> Bool {
-  output.text() is "/dev/stdout" | "/dev/stderr" | "/dev/fd/1" | "/dev/fd/2"
-    or (last io.stat(path) returned found
-      and path == output.path()
-      and if found is some(stat) { stat.kind != :file or stat.size == 0 })
+spec fn has_nothing_to_lose(output: Output) -> Bool {
+  is_stream(output.name) or (last io.stat(output.path) returned found and holds_nothing(found))
+}
+
+spec fn loses_only_an_archive(output: Output) -> Bool {
+  has_nothing_to_lose(output) or every contents: List<u8> {
+    if io.holds(output.path.display(), contents) { contents.is_empty() or contents[0] == 0xfb }
+  }
+}
+
+// Whether it has been copied, or was seen to have nothing that saving `bytes` would lose.
+spec fn is_backed_up(output: cli.File, bytes: [u8]) -> Bool {
+  io.copy_file(output.path(), backup_of(output).path) returned _
+    or is_stream(output.text())
+    or (any io.stat(path) returned found { path == output.path() and holds_nothing(found) })
+    or every contents: List<u8> {
+      if io.holds(output.path().display(), contents) { contents.is_empty() or contents == bytes }
+    }
+}
+
+spec fn was_no_link(file: Path) -> Bool {
+  any io.stat_no_follow(path) returned found {
+    path == file and if found is some(stat) { stat.kind != :link }
+  }
 }
 
 spec fn is_allowed(source_size: Int) -> Bool {
@@ -113,6 +187,18 @@ spec fn has_io_failed() -> Bool {
     or io.save failed _
     or write_source failed _
     or io.write_stdout failed _
+}
+
+// Only `--backup` has this trouble, and only once the source has been accepted.
+spec fn has_backup_failed() -> Bool {
+  any cli.read<Command>(_, _, _, _, _) returned :pack(_, _, _, _, keeping, _) {
+    keeping.backup
+      and archive.pack returned _
+      and (take_turn failed _
+        or would_lose failed _
+        or check_backup_fit failed _
+        or io.copy_file failed _)
+  }
 }
 
 spec fn has_refused_input() -> Bool {
@@ -285,18 +371,29 @@ fn unpacked(file: cli.File, bytes: [u8], bound: Bound) -> Entry {
 // replaces nothing.
 const standard_streams = ["/dev/stdout", "/dev/stderr", "/dev/fd/1", "/dev/fd/2"]
 
+// A file that's to be written. Its name is as it was typed, which a Path doesn't keep.
+data Output { name: Text, path: Path }
+
+fn Output.new(file: cli.File) -> Output { Output { name: file.text(), path: file.path() } }
+
 // Returns the start of what would be lost by writing to `output`, up to `count` bytes.
-fn bytes_at_risk(output: Setting, count: Size) -> List<u8> {
-  if standard_streams.has(output) { return [] }
-  stat = io.stat("{output}") else return []
+fn bytes_at_risk(output: Output, count: Size) -> List<u8> {
+  if standard_streams.has(output.name) { return [] }
+  stat = io.stat(output.path) else return []
   if stat.kind != :file or stat.size == 0 { return [] }
-  var reader = io.reader("{output}")
+  var reader = io.reader(output.path)
   _ = reader.fill(count)
   copy reader.buffered().first_items(count)
 }
 
 // Whether writing `bytes` to `output` would lose something that it holds.
-fn would_lose(output: Setting, bytes: [u8]) -> Bool {
+fn would_lose(output: Output, bytes: [u8]) -> Bool {
+  claim if succeeds and result {
+    every contents: List<u8> {
+      if io.holds(output.path.display(), contents) { not contents.is_empty() and contents != bytes }
+    }
+  }
+
   at_risk = bytes_at_risk(output, bytes.size + 1)
   not at_risk.is_empty() and at_risk != bytes
 }
@@ -305,22 +402,21 @@ fn unchecked(error: io.Error) -> OutputKept {
   OutputKept { reason: "{error.unquoted()}, so it can't be checked" }
 }
 
-fn check_replaces_archive(output: Setting) {
+fn check_replaces_archive(output: Output) {
   at_risk = bytes_at_risk(output, 1) catch error { fail unchecked(error) }
   if not container.could_be_archive(at_risk) {
-    fail OutputKept { reason: "{output} isn't an archive" }
+    fail OutputKept { reason: "{output.name} isn't an archive" }
   }
 }
 
 fn check_changes_nothing(output: cli.File, source: [u8]) {
-  differs = would_lose(output.setting(), source) catch error { fail unchecked(error) }
+  differs = would_lose(Output(output), source) catch error { fail unchecked(error) }
   if differs {
     fail OutputKept { reason: "{output.text()} differs from the source in the archive" }
   }
 }
 
-fn backup_name(output: cli.File) -> Setting {
-  name = output.setting()
+fn backup_name(name: Setting) -> Setting {
   if not name.ends_with(".kpk") { return "{name}.bak" }
 
   // `with_extension` won't do, since it finds no extension in a file that's named just `.kpk`.
@@ -330,26 +426,33 @@ fn backup_name(output: cli.File) -> Setting {
   "{stem}.bak"
 }
 
+fn backup_of(output: cli.File) -> Output {
+  name = backup_name(output.setting())
+  Output { name: "{name}", path: "{name}" }
+}
+
 fn is_link(path: Path) -> Bool { io.stat_no_follow(path) is some(stat) and stat.kind == :link }
 
-// Returns why `backup` is no place to keep what `output` holds, or none if it will do.
-fn backup_obstacle(input: Path, output: Path, backup: Path) -> Text? {
-  if io.is_same_file(input, backup) { return "would replace the input" }
-  if io.stat(backup) is some(stat) and stat.kind != :file { return "isn't an ordinary file" }
-
-  // A save follows a symbolic link, but it parts two hard links.
-  if io.is_same_file(output, backup) and (is_link(output) or is_link(backup)) {
-    return "is the same file as the archive"
+fn check_backup_fit(input: Path, output: Path, backup: Output) {
+  if io.is_same_file(input, backup.path) {
+    fail BackupUnfit { name: backup.name, reason: "would replace the input" }
   }
 
-  none
+  if io.stat(backup.path) is some(stat) and stat.kind != :file {
+    fail BackupUnfit { name: backup.name, reason: "isn't an ordinary file" }
+  }
+
+  // A save follows a symbolic link, but it parts two hard links.
+  if io.is_same_file(output, backup.path) and (is_link(output) or is_link(backup.path)) {
+    fail BackupUnfit { name: backup.name, reason: "is the same file as the archive" }
+  }
 }
 
 // Waits for any other `pack --backup` in the same folder, which could otherwise save an entry
 // between our backup and our save. A folder that can't be locked is used without, and if it can't
 // be used at all, a later step names the file.
 fn take_turn(output: cli.File) -> io.Lock? {
-  io.lock("{output.setting().parent_folder()}/") catch io.Error {
+  io.Folder.open_to_edit("{output.setting().parent_folder()}").lock() catch io.Error {
     reason: :missing | :not_folder | :invalid | :denied | :read_only | :unsupported,
     ..,
   } {
@@ -357,14 +460,21 @@ fn take_turn(output: cli.File) -> io.Lock? {
   }
 }
 
-fn back_up(input: cli.File, output: cli.File, saving: Saving) {
-  backup = backup_name(output)
-  if backup_obstacle(input.path(), output.path(), "{backup}") is some(reason) {
-    fail BackupUnfit { name: "{backup}", reason }
+fn save_entry(input: cli.File, output: cli.File, bytes: [u8], saving: Saving, keeping: Keeping) {
+  claim before io.save(_, _) { saving.force or loses_only_an_archive(Output(output)) }
+  claim before io.save(_, saved) { not keeping.backup or is_backed_up(output, saved) }
+
+  _turn = if keeping.backup { take_turn(output) } else { none }
+  needs_backup = keeping.backup and would_lose(Output(output), bytes)
+  backup = backup_of(output)
+  if needs_backup { check_backup_fit(input.path(), output.path(), backup) }
+  if not saving.force {
+    check_replaces_archive(Output(output))
+    if needs_backup { check_replaces_archive(backup) }
   }
 
-  if not saving.force { check_replaces_archive(backup) }
-  io.copy_file(output.path(), "{backup}")
+  if needs_backup { io.copy_file(output.path(), backup.path) }
+  io.save(output.path(), bytes)
 }
 
 fn write_source(output: cli.File?, source: [u8]) {
@@ -430,11 +540,7 @@ fn run(command: Command) -> Exit {
     :pack(input, output, contest, saving, keeping, bound) => {
       check_apart(input, output)
       entry = packed(input, read_source(input, bound))
-      _turn = if keeping.backup { take_turn(output) } else { none }
-      needs_backup = keeping.backup and would_lose(output.setting(), entry.archive)
-      if not saving.force { check_replaces_archive(output.setting()) }
-      if needs_backup { back_up(input, output, saving) }
-      io.save(output.path(), entry.archive)
+      save_entry(input, output, entry.archive, saving, keeping)
       (text, exit) = judge(entry, contest)
       io.print_error(text)  // The archive may be going to standard output.
       exit
@@ -503,6 +609,7 @@ fn main() -> u8 {
     or cli.read<Command> failed _
     or io.is_same_file returned true
     or has_io_failed()
+    or has_backup_failed()
     or has_kept_output()
 
   command = cli.read<Command>("kickpack") catch e { return cli.report(e) }
