@@ -7,6 +7,7 @@ bytes.
     stet build -o tmp/kickpack
 
     tmp/kickpack pack examples/harbour.kick tmp/entry.kpk --limit 1024
+    tmp/kickpack pack examples/harbour.kick tmp/entry.kpk --backup  # keeps a different entry
     tmp/kickpack unpack tmp/entry.kpk tmp/restored.kick    # with no second file, it prints
     tmp/kickpack report tmp/entry.kpk --limit 1024         # takes a source too, and saves nothing
     tmp/kickpack costs examples/harbour.kick --limit 512   # says what to cut, and saves nothing
@@ -30,7 +31,7 @@ bytes.
 |-|-|
 | 0 | Done, and within the limit if there is one |
 | 1 | The source won't parse, as in ``bad.kick:2:11: expected `)`, but found `;` ``, or is over `--max-source`, or the archive is refused |
-| 2 | The command line is wrong, a file can't be read or written, or the output needs `--force` |
+| 2 | The command line is wrong, a file can't be read or written, or the output or its backup needs `--force` |
 | 3 | The entry is over the limit. `pack` still writes it |
 
 If the output is an ordinary file that isn't empty, or a link to one, `pack` replaces it only if it begins
@@ -41,6 +42,19 @@ any file but the input.
 20,000,000. An archive that declares a larger source is refused before any of it is decoded, unless it's
 damaged, which is reported first. The archive's own size isn't bounded. Raise the option to pack or open
 something larger, but sources of gigabytes aren't supported: they may exhaust memory, or crash the models.
+
+## Going back one step
+
+`pack --backup` keeps what ARCHIVE held before replacing it. `out/entry.kpk` is kept as `out/entry.bak`, and
+`entry` as `entry.bak`. To go back, copy that over ARCHIVE, or unpack it.
+
+- A new backup replaces the earlier one. That needs `--force` only if the file there isn't an archive, or
+  can't be read to find out.
+- If ARCHIVE already holds the new archive, or is missing, empty, a device or a standard stream, no backup is
+  made, and the earlier one stays.
+- If ARCHIVE is a link, the backup is named after the link, and holds the bytes that it led to.
+- If ARCHIVE can't be read or the backup can't be written, `pack` names that file, exits with 2 and leaves
+  ARCHIVE as it was.
 
 ## What to cut
 
@@ -152,14 +166,19 @@ Proved:
   that's changed, `report` takes the file for a source, and it's only tested that this won't parse.
 - `pack` saves only the archive that it made from its input, and `unpack` writes only the source that it
   got from its input. Each writes only to the output that was named, and only after finding that it isn't
-  the input. No command changes a file in any other way, but none checks where its standard output has
-  been sent. The proof follows `unpack`'s bytes to standard output, but for a file it stops at
-  `write_source` in src/main.stet, which is tested.
+  the input. Apart from the backup, no command changes a file in any other way, but none checks where its
+  standard output has been sent. The proof follows `unpack`'s bytes to standard output, but for a file it
+  stops at `write_source` in src/main.stet, which is tested.
 - Without `--force`, `pack` saves over an ordinary file only if it found it to be empty or to begin with an
   archive's first byte, and `unpack` only if it found it to be empty or to hold the same source. An output
   that's named as a standard stream, such as /dev/stdout, isn't checked. It's only tested that they do
-  replace such a file, and that they look after reading their input. They take no lock, so another
-  program's save in the instant between the look and the write can be lost.
+  replace such a file, and that they look after reading their input. Another program's save in the
+  instant between the look and the write can be lost, even with `--backup`.
+- `pack --backup` saves over ARCHIVE only once it has copied it to the backup, or has found it to be one of
+  the kinds above that get none. It never copies a file that it read as empty or as the new archive. It
+  first finds that the backup isn't the source, a device or ARCHIVE through a symbolic link, and without
+  `--force`, that it's missing, empty or begins as an archive does. Without `--backup`, nothing is copied
+  or locked. The backup's name, and that the copy has the same bytes, are only tested.
 - No source over `--max-source` is given to the parser, asked of the decoder or written by `unpack`. An
   archive is refused as too large exactly when it's whole and declares more than that, and `report` refuses
   a source as too large exactly when it is. That `pack` takes one of exactly that size is only tested.
@@ -190,6 +209,8 @@ Only tested:
   test/format.sh has an archive for each size of the models' table, and test/large.sh a checksum for 3 MB.
 - The sizes and times achieved, and that packing doesn't get worse as a source goes on (test/steady.sh).
 - Output is saved whole or not at all.
+- After a crash or a failing disk during `pack --backup`, the previous entry is whole in ARCHIVE or in the
+  backup. Two such runs at once leave what they would one after the other.
 - Devices and pipes need no `--force`, and an endless source is refused (test/run.sh).
 - Forged contents with a valid checksum don't crash the decoder.
 
