@@ -157,60 +157,75 @@ drawn from the whole grammar, on shadowed and undeclared names, on deep nesting 
 
 ### The other rules
 
-Proved:
-- A syntax error's line and column are those of the start of a token, or of the stray byte, comment,
-  string or number that it complains of. An unexpected token is named rightly, and the refusal begins
-  with the file and that place. That it's the *first* token that can't fit is only tested, against a
-  second parser with no lookahead.
+These are proved, except where they say otherwise. Two gaps run through them:
+- The proofs say what a command never does, and what's true when it succeeds. **That it goes ahead when it
+  should is only tested:** that it takes good input up to `--max-source`, and replaces an output or an
+  earlier backup when that's allowed.
+- The wording of messages, and how numbers are printed, are only tested.
+
+**Bad input**
+- A syntax error's line and column point to the start of what it complains of: a token, or a stray byte,
+  comment, string or number. That it's the *first* error in the source is only tested.
 - An archive that's cut short anywhere, or has any one byte changed, is refused. If it's the first byte
   that's changed, `report` takes the file for a source, and it's only tested that this won't parse.
-- `pack` saves only the archive that it made from its input, and `unpack` writes only the source that it
-  got from its input. Each writes only to the output that was named, and only after finding that it isn't
-  the input. Apart from the backup, no command changes a file in any other way, but none checks where its
-  standard output has been sent. The proof follows `unpack`'s bytes to standard output, but for a file it
-  stops at `write_source` in src/main.stet, which is tested.
-- Without `--force`, `pack` saves over an ordinary file only if it found it to be empty or to begin with an
-  archive's first byte, and `unpack` only if it found it to be empty or to hold the same source. An output
-  that's named as a standard stream, such as /dev/stdout, isn't checked. It's only tested that they do
-  replace such a file, and that they look after reading their input. Another program's save in the
-  instant between the look and the write can be lost, even with `--backup`.
-- `pack --backup` saves over ARCHIVE only once it has copied it to the backup, or has found it to be one of
-  the kinds above that get none. It never copies a file that it read as empty or as the new archive. It
-  first finds that the backup isn't the source, a device or ARCHIVE through a symbolic link, and without
-  `--force`, that it's missing, empty or begins as an archive does. Without `--backup`, nothing is copied
-  or locked. The backup's name, and that the copy has the same bytes, are only tested.
-- No source over `--max-source` is given to the parser, asked of the decoder or written by `unpack`. An
-  archive is refused as too large exactly when it's whole and declares more than that, and `report` refuses
-  a source as too large exactly when it is. That `pack` takes one of exactly that size is only tested.
-- Whatever an archive really holds, the source that's rebuilt never grows past the size that it declares.
-  A comment, name or literal that's spelled out stays within the room that it's given, and takes at most
-  two symbols for each byte, and two more. It isn't proved that the whole decoder's time and memory are in
-  proportion to the declared size.
-- Each command exits with 0 or 3 only once its output is written, which for `pack` is the archive and not
-  the report. `pack`, `report` and `costs` choose 3 exactly when the archive is over the limit. A command
-  exits with 1 exactly when its input is refused, and with 2 only for a wrong command line, for trouble
-  with a file, or to keep an output. It keeps one only without `--force`, and once it has accepted the
-  input.
-- The report ends by saying that there are bytes to spare exactly when the archive is within a limit, and
-  the packed sizes of its parts add up to the archive's size. How they're split and printed is only tested.
-- Each size and saving that `costs` works out is what `pack` gives for the source after that cut. Its last
-  line says that there are bytes to spare exactly when that size is within a limit. It lists N items, or
-  all that qualify, and runs the encoder at most N + 3 times. Finding, choosing and ordering the items, and
-  how they and the numbers are printed, are only tested.
-- Cutting one item takes nothing else but spacing, and never runs its neighbours together. That what's left
-  parses is checked on every run. That a cut follows the three rules above, and that every other token and
-  comment stays as it was, alone or with other cuts, are only tested.
-- Given what each name refers to, a declaration is marked unused exactly when the rule above says so.
-  Finding what they refer to is only tested, against a second reading of the rules of scope, and so is that
-  cutting what's unused changes none of that.
 
-Only tested:
+**Your files**
+- `pack` saves only the archive of its input, and `unpack` writes only the source in its input. The last step
+  of putting that source in a file is only tested.
+- No command changes any file but the output that you named and its backup. It first checks that neither is
+  the input.
+- Without `--force`, `pack` replaces an ordinary file only if it's empty or begins with an archive's first
+  byte, and `unpack` only if it's empty or holds the same source.
+
+These rules, and those for backups, go by what a file held when the command looked. Whatever is saved there
+between that look and the write can be lost, even with `--backup`. Nor do they protect a file that standard
+output or standard error has been sent to, even if you name the stream, as /dev/stdout.
+
+**Backups**
+- `pack --backup` replaces ARCHIVE only after copying it, unless ARCHIVE is missing, empty, a device or a
+  standard stream, or already holds the new archive. The backup's name, and that the copy has the same
+  bytes, are only tested.
+- The earlier backup is never replaced by an empty file, or by a copy of the new archive.
+- The backup is never written to a device, or to ARCHIVE itself through a symbolic link. Without `--force`,
+  it replaces only a file that's empty or begins with an archive's first byte.
+- Without `--backup`, nothing is copied or locked.
+
+**`--max-source`**
+- No larger source is parsed, decoded or written by `unpack`. An archive that declares one is refused.
+- Whatever an archive really holds, the source that's rebuilt never grows past the size that it declares.
+  It isn't proved that time and memory stay in proportion to that size, and the archive itself is read
+  whole, however large it is.
+
+**Exit codes and the report**
+- A command exits with 0 or 3 only once its output is written. For `pack`, that's the archive and not the
+  report. `pack`, `report` and `costs` choose 3 exactly when the archive is over the limit.
+- It exits with 1 exactly when it refuses its input. It exits with 2 only for a wrong command line, for a
+  file that can't be used, or because the input is good but the output or its backup needs `--force`.
+- The report says that there are bytes to spare exactly when the archive is within the limit that you gave.
+- The packed sizes of its parts add up to the archive's size. How they're split is only tested.
+
+**`costs`**
+- Each size and saving is what `pack` gives for the source after that cut. The last line says that there are
+  bytes to spare exactly when its size is within the limit that you gave.
+- With `--top N`, it lists N items, or all that it finds if that's fewer, and runs the encoder at most N + 3
+  times. Finding, choosing and ordering the items are only tested.
+- Cutting one item takes nothing else but spacing, and never runs its neighbours together. That what's left
+  parses is checked on every run. It's only tested that cuts, alone or together, follow the three rules under
+  "What to cut" and leave every other token and comment as it was.
+- A `fn`, `const` or `let` is marked unused exactly as "What to cut" says, given what each name refers to.
+  Finding what names refer to is only tested, and so is that cutting what's unused doesn't change it.
+
+### Only tested
+
 - Archives of version 1 still open, and the same source still packs to the same bytes of version 2.
   test/format.sh has an archive for each size of the models' table, and test/large.sh a checksum for 3 MB.
 - The sizes and times achieved, and that packing doesn't get worse as a source goes on (test/steady.sh).
 - Output is saved whole or not at all.
 - After a crash or a failing disk during `pack --backup`, the previous entry is whole in ARCHIVE or in the
-  backup. Two such runs at once leave what they would one after the other.
+  backup.
+- Two runs of `pack --backup` at once leave what they would one after the other. That's tested where both
+  name ARCHIVE in the same folder. Through a link in another folder, an entry can be lost: see the bug in
+  REVIEWS.md.
 - Devices and pipes need no `--force`, and an endless source is refused (test/run.sh).
 - Forged contents with a valid checksum don't crash the decoder.
 
