@@ -61,3 +61,64 @@ README.md or NOTES.md allows each of these, so none is counted as a bug. All wer
   `--backup`, other names for the streams, a full or closed output, and `pack` piped into `unpack`.
 
 Not tried: files that the user may not read or write, since the review ran as root, and power cuts.
+
+## 2027-01-06, a second review, of commit 77dd95f
+
+One new bug was found. It takes a player with the same name as a function, a constant or a variable. The code
+hasn't changed since the first review, so that one's bug is still open.
+
+### Bug: `costs` marks a function unused, though a player of the same name calls it
+
+With this in t.kick, run `kickpack costs t.kick --only unused --limit 16`:
+
+    fn striker() { shoot(their_goal.center, 1.0); }
+    player striker { on tick() { striker(); } }
+
+**The right answer:** nothing is listed. README.md says that "a name is in scope from the end of its
+declaration, or a function from its name". The player's declaration hasn't ended at the call, so the call refers
+to the function. Cutting the function leaves the call undeclared, which rule 13 in NOTES.md forbids.
+
+**What it did:** it said that the entry would fit without the only code that the player runs.
+
+    t.kick:1-1: saves 6: unused fn striker
+    Now: 20 bytes, 4 over the limit.
+    With all that is listed cut (1 of 1): 14 bytes, 2 to spare.
+
+It also marks the function if the two lines are swapped, and the constant in
+`const keeper = 1; player keeper { on tick() { say(keeper); } }`. With the player renamed `nine`, it lists nothing.
+
+### More gaps that could hurt a user, for the owner to decide
+
+None is counted as a bug. All were seen, the first two by making one system call fail under `strace`.
+
+11. **A write-protected entry loses its backup.** If ARCHIVE may not be written, `pack --backup` exits with 2 and
+    "access is denied", but has already replaced the earlier backup. So gap 2 doesn't need a full disk.
+12. **Exit code 2 doesn't always mean that the output is as it was.** If the last sync of the folder fails,
+    `pack --backup` and `unpack --force` name the output and exit with 2, though they have replaced it.
+13. **A private entry can be copied into a backup that anyone may read.** With e.kpk at mode 600 and an earlier
+    e.bak at 644, the new backup is still 644.
+14. **A damaged entry replaces a sound backup, with no warning.** With e.kpk cut to 5 bytes, `pack --backup`
+    exits with 0 and leaves an e.bak that won't unpack.
+15. **`e` and `e.kpk` share e.bak,** so packing one with `--backup` loses the other's step back.
+16. **If lines end in a lone CR, a `//` comment takes the rest of the file.** So
+    `// Rovers\rteam "Rovers";\ron tick() { shoot( }\r` packs with no syntax error, and `costs` offers the whole
+    team as one comment to cut.
+
+### Tried, with nothing wrong
+
+- 1,404 runs of `pack` and `unpack` with an error, an interrupt or a kill at each file operation in turn. No output
+  was left partly written, the previous entry was always in ARCHIVE or its backup, and no failure got past the
+  checks that protect a source. Some runs left a hidden temporary file.
+- Four sources packed to the same bytes in the development, ordinary and release builds, and in the build from
+  before `--backup`. The archives opened on valgrind's emulated processor. The version 1 archives that commit
+  690e7e0 made of them still open.
+- Twelve kinds of source up to 20 MB, such as tables of weights, maps and ever-new names. The last 12 MB packed
+  within 5% of the rate near the start, or better. A team after 3 MB of any of them cost at most 4% more than alone.
+- The reports of 300 generated teams, against a separate count of each part's source bytes and of the size by
+  byte frequencies, with the limit at the archive's size and a byte under. All beat byte frequencies, by 30% or
+  more, except at `--size 0`, where a team is one line.
+- `costs` took less than N + 2 runs of `pack` on ten awkward sources of about 1 MB.
+- A source replaced while it's being packed. Names with `..` after a linked folder, with `/./` or a final slash,
+  and of 255 bytes. Hard links, links that dangle or loop, other descriptors, and closed standard streams.
+
+Not tried: a real user's permissions, since this review also ran as root, power cuts, and ARM processors.
