@@ -374,6 +374,39 @@ test "costs goes by the scopes to say what's unused" with scenarios {
   })
 }
 
+test "costs doesn't let a player hide a name until the player ends" with scenarios {
+  with_tool(() => {
+    function = "fn striker() \{ shoot(their_goal.center, 1.0); }\n"
+    player = "player striker \{ on tick() \{ striker(); } }\n"
+    write_file("t.kick", function + player)
+    check_costs("t.kick --only unused --limit 16", 3, "Now: 20 bytes, 4 over the limit.")
+
+    write_file(
+      "u.kick",
+      """
+        const keeper = 1;
+        player keeper \{ on tick() \{ say(keeper); } }
+        player winger \{ on tick() \{ winger(); } }
+        fn winger() \{ move_to(ball.position, 0.9); }
+        let back = 2;
+        player back \{ player inner \{ on tick() \{ back = 3; } } }
+        fn sweeper() \{ move_to(vec(7, 13), 0.5); }
+        player sweeper \{ on tick() \{ say(4); } }
+        on goal() \{ say(sweeper); }
+        const pivot = 5;
+        player pivot \{ const pivot = 6; on tick() \{ say(pivot); } }
+
+        """,
+    )
+    check_costs("u.kick --only unused", 0, """
+      u.kick:7-7: saves 7: unused fn sweeper
+      u.kick:10-10: saves 2: unused const pivot
+      Now: 68 bytes.
+      With all that is listed cut (2 of 2): 58 bytes.
+      """)
+  })
+}
+
 test "costs finds comments wherever they are, and shows them on one line" with scenarios {
   with_tool(() => {
     write_file("c.kick", concat([
