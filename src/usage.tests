@@ -1,3 +1,4 @@
+import random
 import ./items
 import ./parser
 import ./samples
@@ -27,10 +28,12 @@ fn is_parameter(kinds: [Token], at: Int) -> Bool {
   kinds[opening] == :open_paren and kinds[opening - 2] is :fn_word | :on_word
 }
 
+// "A name is in scope from the end of its declaration, or a function from its name."
 fn binding_at(kinds: [Token], at: Int) -> Binding? {
   from = match kinds[at - 1] {
     :let_word | :const_word => next(kinds, at, :semicolon)
-    :fn_word | :player_word => at
+    :player_word => block_end(kinds, next(kinds, at, :open_brace) + 1) + 1
+    :fn_word => at
     before if before == :for_word or is_parameter(kinds, at) => next(kinds, at, :open_brace) + 1
     else => return none
   }
@@ -57,13 +60,54 @@ fn modeled_uses(source: [u8]) -> List<Use> {
   uses
 }
 
+// Every way to declare a name, with `N` for a name, `D` for declarations and `S` for statements.
+const declaration_forms = [
+  "const N = N;",
+  "let N = N;",
+  `fn N(N) { S }`,
+  `on N(N) { S }`,
+  `player N { D }`,
+]
+
+const statement_forms = [
+  "N();",
+  "const N = N;",
+  "let N = N;",
+  `fn N(N) { S }`,
+  `for N in N { S }`,
+  `{ S }`,
+]
+
+fn any_forms(edit rng: random.Rng, forms: [Str], depth: Int) -> Text {
+  var source = ""
+  for _ in 0..min(depth, 1 + rng.below(3)) {
+    for letter in forms[rng.below(forms.size)].chars {
+      match letter {
+        'N' => source.add(["a", "b", "c"][rng.below(3)])
+        'D' => source.add(any_forms(edit rng, declaration_forms, depth - 1))
+        'S' => source.add(any_forms(edit rng, statement_forms, depth - 1))
+        else => source.push_char(letter)
+      }
+    }
+  }
+
+  source
+}
+
+// A team that's drawn from the whole grammar seldom uses a name in or near its namesake's
+// declaration, so these also try one that's made of little else.
+fn any_source(seed: u64) -> Text {
+  var rng = random.new(seed)
+  each(samples.any_team(seed), any_forms(edit rng, declaration_forms, 4))
+}
+
 test "each name refers to what the rules of scope say" (seed: u64) {
-  source = samples.any_team(seed)
+  source = any_source(seed)
   expect find_uses(parser.parse(source)) == modeled_uses(source)
 }
 
 test "an item is unused just if no name outside it could mean it" (seed: u64) {
-  source = samples.any_team(seed)
+  source = any_source(seed)
   uses = modeled_uses(source)
   for item in items.declarations(parser.parse(source)) {
     some(items.Declaration {
@@ -100,7 +144,7 @@ fn references(source: [u8], cuts: [Span]) -> List<(Int?, Int?)> {
 
 test "cutting what's unused never changes what a remaining name refers to" (seed: u64) {
   set_time_limit(120s)
-  source = samples.any_team(seed)
+  source = any_source(seed)
   unused = items.declarations(parser.parse(source)).filter(it => it.is_unused()).map(it => it.span)
   for cuts in unused.map(span => List.filled(1, span)) + [unused] {
     expect references(cutting.without_all(source, cuts), []) == references(source, cuts)
