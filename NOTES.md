@@ -26,7 +26,7 @@
 11. Every size and saving that `costs` gives is exactly what `pack` gives after that cut, so I'm never told
     that a cut fits when it doesn't.
 12. A cut leaves a source that parses, with every other token and comment as it was.
-13. Cutting what's marked unused never changes what any remaining name refers to.
+13. Cutting what's marked unused never changes what a remaining name refers to, by README.md's rule of scope.
 14. `costs` writes no file, and takes no longer than N + 2 runs of `pack`, however many items there are.
 15. Whenever `pack --backup` changes an ordinary file at ARCHIVE that wasn't empty, the backup then holds its
     old contents, byte for byte.

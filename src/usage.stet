@@ -7,26 +7,43 @@ import ./parser { Tree }
 // starts, if the source has one in scope. So a built-in name counts as undeclared.
 pub data Use { name: Span, declared_at: Size? }
 
+// The names in scope. They all go in one pool, and `starts` has where each of its members was
+// declared.
+type InScope { names: Lexicon, starts: List<Size> = [] }
+
+fn InScope.declare(edit self, name: Span, source: [u8]) {
+  @names.declare(@names.intern(name.text(source)), :local)
+  @starts.push(name.start)
+}
+
 pub fn find_uses(tree: Tree) -> List<Use> {
-  // Every name goes in one pool here, and `in_scope` has where each of its members was declared.
-  var uses = List<Use>(), names = Lexicon.new(), in_scope = List<Size>(), unbound: Span? = none
+  var uses = List<Use>(), in_scope = InScope { names: Lexicon.new() }, unbound: Span? = none
+
+  // The grammar binds a player's name before its body, and archives depend on that. But the name
+  // isn't in scope until the body ends, so each open scope keeps the player that it's the body of.
+  var player: Span? = none, owners = List<Span?>()
   tree.visit((step, next) => match step {
     :identifier(:use) => {
       name = span_of(tree.leaves[next])
-      position = names.position(:local, names.intern(name.text(tree.source)))
-      uses.push(Use { name, declared_at: position.map(it => in_scope[it]) })
+      position = in_scope.names.position(:local, in_scope.names.intern(name.text(tree.source)))
+      uses.push(Use { name, declared_at: position.map(it => in_scope.starts[it]) })
     }
     :identifier(:field | :event) | :token(_) | :rule(_) => {}
+    :identifier(:player) => player = span_of(tree.leaves[next])
     :identifier(_) => unbound = span_of(tree.leaves[next])
-    :action(:bind) => {
+    :action(:bind) => if player is none {
       name = unbound.take() else panic("the grammar binds only what it has declared")
-      names.declare(names.intern(name.text(tree.source)), :local)
-      in_scope.push(name.start)
+      in_scope.declare(name, tree.source)
     }
-    :action(:open) => names.open_scope()
+    :action(:open) => {
+      in_scope.names.open_scope()
+      owners.push(player.take())
+    }
     :action(:close) => {
-      names.close_scope()
-      in_scope.truncate(names.members(:local).size)
+      in_scope.names.close_scope()
+      in_scope.starts.truncate(in_scope.names.members(:local).size)
+      owner = owners.pop() else panic("the grammar closes only what it has opened")
+      if owner is some(name) { in_scope.declare(name, tree.source) }
     }
   })
 
