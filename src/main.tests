@@ -5,6 +5,7 @@ import server/scenarios {
 }
 
 const team = "team \"Rovers\";\n\n// Chase it.\non tick() \{\n  move_to(ball.position, 1.0);\n}\n"
+const rovers = "team \"Rovers\";\non tick() \{ shoot(their_goal.center, 1.0); }\n"
 
 fn with_tool(scene: fn()) {
   files = [("team.kick", team), ("bad.kick", "let a = 1;\nlet b = (a;\n"), ("old", "old")]
@@ -204,7 +205,6 @@ test "a source that's too large is refused unparsed, whatever the output holds" 
 }
 
 test "an evening of slips, one after another" with scenarios {
-  rovers = "team \"Rovers\";\non tick() \{ shoot(their_goal.center, 1.0); }\n"
   work = "// A whole evening's work.\nlet kicks = 0;\n"
   with_tool(() => {
     write_file("a.kick", rovers)
@@ -642,5 +642,25 @@ test "two packs at once each keep what they replace" with scenarios {
     write_file("other.kick", "let a = 1;\n")
     if each(true, false) { write_file("e.kpk", previous) }
     scenarios.check_concurrent("pack team.kick e.kpk --backup", "pack other.kick ./e.kpk --backup")
+  })
+}
+
+const empty_source_refusal = CommandResult {
+  exit_code: 2,
+  stderr: "kickpack: the source is empty, but e.kpk isn't; give --force to replace it\n",
+}
+
+test "an empty source wipes my entry only if it's forced to" with scenarios {
+  with_tool(() => {
+    write_file("a.kick", rovers)
+    write_file("empty.kick", "")
+    expect run_command("pack a.kick e.kpk").exit_code == 0
+    expect run_command("pack empty.kick e.kpk --limit 512") == empty_source_refusal
+    expect run_command("pack empty.kick e.kpk --backup") == empty_source_refusal
+    expect run_command("unpack e.kpk").stdout == rovers and read_file("e.bak") is none
+
+    expect run_command("pack empty.kick e.kpk --backup --force").exit_code == 0
+    expect run_command("pack empty.kick e.kpk --backup").exit_code == 0
+    expect run_command("unpack e.bak") == CommandResult { stdout: rovers }
   })
 }

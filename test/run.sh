@@ -29,6 +29,12 @@ expect_exit 1 "$PROGRAM" unpack cut restored
 expect_text err 'truncated'
 test ! -e restored
 
+# A pipe that fails gives `pack` an empty source.
+cp entry kept
+"$PROGRAM" unpack cut 2> /dev/null | expect_exit 2 "$PROGRAM" pack /dev/stdin entry --limit 512
+expect_text err 'the source is empty'
+cmp entry kept
+
 printf 'on tick() {\n  kick(ball)\n}\n' > bad.kick
 expect_exit 1 "$PROGRAM" pack bad.kick entry
 expect_text err 'bad.kick:3:1: expected `;`'
