@@ -11,10 +11,13 @@ import ./parser
 import ./report
 import ./syntax_error { SyntaxError }
 
-// All that `pack` saves is the archive of its input, in the file that was named for that.
-claim before io.save(path, bytes) {
-  any cli.read<Command>(_, _, _, _, _) returned :pack(input, output, _, _, _, _) {
-    path == output.path() and spares(input, output) and is_archive_of(input, bytes)
+// All that `pack` saves is the archive of its input, in the file that was named for that, and with
+// the options that were given. The claims on `save_entry` say what it may replace.
+claim before save_entry(input, output, entry, saving, keeping) {
+  any cli.read<Command>(_, _, _, _, _) returned :pack(from, to, _, forcing, backing_up, _) {
+    (input, output, saving, keeping) == (from, to, forcing, backing_up)
+      and spares(input, output)
+      and is_archive_of(input, entry.archive)
   }
 }
 
@@ -22,13 +25,6 @@ claim before io.save(path, bytes) {
 claim before write_source(destination, bytes) {
   any cli.read<Command>(_, _, _, _, _) returned :unpack(input, output, _, _) {
     destination == output and spares(input, output) and is_source_in(input, bytes)
-  }
-}
-
-// Unless it's forced to, `pack` replaces nothing but an archive.
-claim before io.save(_, _) {
-  any cli.read<Command>(_, _, _, _, _) returned :pack(_, output, _, saving, _, _) {
-    saving.force or loses_only_an_archive(Output(output))
   }
 }
 
@@ -43,54 +39,6 @@ claim before write_source(destination, bytes) {
   }
 }
 
-// With `--backup`, a file is saved over only once it has been copied, unless that loses nothing.
-claim before io.save(_, bytes) {
-  any cli.read<Command>(_, _, _, _, _) returned :pack(_, output, _, _, keeping, _) {
-    not keeping.backup or is_backed_up(output, bytes)
-  }
-}
-
-// Only `--backup` copies anything: the output, before it's replaced, and never onto the input.
-claim before io.copy_file(from, to) {
-  any cli.read<Command>(_, _, _, _, _) returned :pack(input, output, _, _, keeping, _) {
-    keeping.backup
-      and from == output.path()
-      and to == backup_of(output).path
-      and io.is_same_file(input.path(), to) returned false
-      and io.save never called
-  }
-}
-
-// The copy isn't lost in a device, or to the save that follows it.
-claim before io.copy_file(from, to) {
-  (any io.stat(path) returned found {
-    path == to and if found is some(stat) { stat.kind == :file }
-  }) and (io.is_same_file(from, to) returned false or (was_no_link(from) and was_no_link(to)))
-}
-
-// The earlier backup is never lost to an empty file, or to a copy of the new entry.
-claim before io.copy_file(from, _) {
-  any archive.pack(_) returned entry {
-    every contents: List<u8> {
-      if io.holds(from.display(), contents) {
-        not contents.is_empty() and contents != entry.archive
-      }
-    }
-  }
-}
-
-// Unless it's forced to, a backup replaces nothing but an archive either.
-claim before io.copy_file(_, _) {
-  any cli.read<Command>(_, _, _, _, _) returned :pack(_, output, _, saving, _, _) {
-    saving.force or loses_only_an_archive(backup_of(output))
-  }
-}
-
-// Only `--backup` takes a lock.
-claim before io.Folder.lock(_) {
-  any cli.read<Command>(_, _, _, _, _) returned :pack(_, _, _, _, keeping, _) { keeping.backup }
-}
-
 // No source that's larger than `--max-source` is parsed, decoded or written.
 claim before parser.parse(source) { is_allowed(source.size) or source == codec.primer }
 claim before codec.decode(_, _, source_size) { is_allowed(source_size) }
@@ -99,6 +47,9 @@ claim before write_source(_, source) { is_allowed(source.size) }
 // Nothing is written in any other way, or for a source or an archive that's refused.
 claim before io.save_or_print(_, _) { archive.unpack returned _ }
 claim never uses io.save_or_print except [write_source]
+claim never uses io.save except [save_entry]
+claim never uses io.copy_file except [save_entry]
+claim never uses io.Folder.lock except [save_entry]
 
 claim never uses files except [
   io.read,
@@ -460,12 +411,48 @@ fn take_turn(output: cli.File) -> io.Lock? {
   }
 }
 
-fn save_entry(input: cli.File, output: cli.File, bytes: [u8], saving: Saving, keeping: Keeping) {
+fn save_entry(input: cli.File, output: cli.File, entry: Entry, saving: Saving, keeping: Keeping) {
+  claim before io.save(path, bytes) { path == output.path() and bytes == entry.archive }
+
+  // Unless it's forced to, `pack` replaces nothing but an archive.
   claim before io.save(_, _) { saving.force or loses_only_an_archive(Output(output)) }
-  claim before io.save(_, saved) { not keeping.backup or is_backed_up(output, saved) }
+
+  // With `--backup`, a file is saved over only once it has been copied, unless that loses nothing.
+  claim before io.save(_, bytes) { not keeping.backup or is_backed_up(output, bytes) }
+
+  // Only `--backup` copies anything: the output, before it's replaced, and never onto the input.
+  claim before io.copy_file(from, to) {
+    keeping.backup
+      and from == output.path()
+      and to == backup_of(output).path
+      and io.is_same_file(input.path(), to) returned false
+      and io.save never called
+  }
+
+  // The copy isn't lost in a device, or to the save that follows it.
+  claim before io.copy_file(from, to) {
+    (any io.stat(path) returned found {
+      path == to and if found is some(stat) { stat.kind == :file }
+    }) and (io.is_same_file(from, to) returned false or (was_no_link(from) and was_no_link(to)))
+  }
+
+  // The earlier backup is never lost to an empty file, or to a copy of the new entry.
+  claim before io.copy_file(from, _) {
+    every contents: List<u8> {
+      if io.holds(from.display(), contents) {
+        not contents.is_empty() and contents != entry.archive
+      }
+    }
+  }
+
+  // Unless it's forced to, a backup replaces nothing but an archive either.
+  claim before io.copy_file(_, _) { saving.force or loses_only_an_archive(backup_of(output)) }
+
+  // Only `--backup` takes a lock.
+  claim before io.Folder.lock(_) { keeping.backup }
 
   _turn = if keeping.backup { take_turn(output) } else { none }
-  needs_backup = keeping.backup and would_lose(Output(output), bytes)
+  needs_backup = keeping.backup and would_lose(Output(output), entry.archive)
   backup = backup_of(output)
   if needs_backup { check_backup_fit(input.path(), output.path(), backup) }
   if not saving.force {
@@ -474,7 +461,7 @@ fn save_entry(input: cli.File, output: cli.File, bytes: [u8], saving: Saving, ke
   }
 
   if needs_backup { io.copy_file(output.path(), backup.path) }
-  io.save(output.path(), bytes)
+  io.save(output.path(), entry.archive)
 }
 
 fn write_source(output: cli.File?, source: [u8]) {
@@ -540,7 +527,7 @@ fn run(command: Command) -> Exit {
     :pack(input, output, contest, saving, keeping, bound) => {
       check_apart(input, output)
       entry = packed(input, read_source(input, bound))
-      save_entry(input, output, entry.archive, saving, keeping)
+      save_entry(input, output, entry, saving, keeping)
       (text, exit) = judge(entry, contest)
       io.print_error(text)  // The archive may be going to standard output.
       exit
