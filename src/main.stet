@@ -17,6 +17,7 @@ claim before save_entry(input, output, entry, saving, keeping) {
   any cli.read<Command>(_, _, _, _, _) returned :pack(from, to, _, forcing, backing_up, _) {
     (input, output, saving, keeping) == (from, to, forcing, backing_up)
       and spares(input, output)
+      and was_read(input, entry.source)
       and is_archive_of(input, entry.archive)
   }
 }
@@ -92,10 +93,13 @@ spec fn loses_only_an_archive(output: Output) -> Bool {
   }
 }
 
-// Whether it has been copied, or was seen to have nothing that saving `bytes` would lose.
 spec fn is_backed_up(output: cli.File, bytes: [u8]) -> Bool {
-  io.copy_file(output.path(), backup_of(output).path) returned _
-    or is_stream(output.text())
+  io.copy_file(output.path(), backup_of(output).path) returned _ or loses_nothing(output, bytes)
+}
+
+// Whether it was seen to have nothing that saving `bytes` would lose.
+spec fn loses_nothing(output: cli.File, bytes: [u8]) -> Bool {
+  is_stream(output.text())
     or (any io.stat(path) returned found { path == output.path() and holds_nothing(found) })
     or every contents: List<u8> {
       if io.holds(output.path().display(), contents) { contents.is_empty() or contents == bytes }
@@ -416,6 +420,11 @@ fn save_entry(input: cli.File, output: cli.File, entry: Entry, saving: Saving, k
 
   // Unless it's forced to, `pack` replaces nothing but an archive.
   claim before io.save(_, _) { saving.force or loses_only_an_archive(Output(output)) }
+
+  // Nor does a source of no bytes change what a file holds.
+  claim before io.save(_, bytes) {
+    saving.force or not entry.source.is_empty() or loses_nothing(output, bytes)
+  }
 
   // With `--backup`, a file is saved over only once it has been copied, unless that loses nothing.
   claim before io.save(_, bytes) { not keeping.backup or is_backed_up(output, bytes) }

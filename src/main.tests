@@ -664,3 +664,25 @@ test "an empty source wipes my entry only if it's forced to" with scenarios {
     expect run_command("unpack e.bak") == CommandResult { stdout: rovers }
   })
 }
+
+test "an empty source packs just where it changes nothing, unless it's forced" with scenarios {
+  set_time_limit(120s)
+  nothing = archive.pack("").archive
+  harmless: List<List<u8>?> = [none, [], nothing]
+  at_risk: List<List<u8>?> = [archive.pack(team).archive, nothing + [0], [0xfb], copy team.bytes]
+  options = each("", "--force", "--backup", "--backup --force")
+  with_tool(() => {
+    write_file("empty.kick", "")
+    for output in harmless + at_risk {
+      set_file("e.kpk", output)
+      write_file("e.bak", earlier)
+      outcome = run_command("pack empty.kick e.kpk {options}")
+      if harmless.has(output) or options.contains("--force") {
+        expect outcome.exit_code == 0 and read_file_bytes("e.kpk") == nothing
+      } else {
+        expect outcome == empty_source_refusal
+        expect read_file_bytes("e.kpk") == output and read_file_bytes("e.bak") == earlier
+      }
+    }
+  })
+}
