@@ -30,7 +30,8 @@
 14. `costs` writes no file, and takes no longer than N + 2 runs of `pack`, however many items there are.
 15. Whenever `pack --backup` changes an ordinary file at ARCHIVE that wasn't empty, the backup then holds its
     old contents, byte for byte.
-16. Without `--backup`, `pack` does just what it did before there was one.
+16. Without `--backup`, `pack` does just what it did before there was one, except for rule 17.
+17. Without `--force`, a source of no bytes never changes an ordinary, non-empty file at ARCHIVE.
 
 ## Other rules
 - `--limit` has no default. It's compared with the whole archive, header and checksum included.
@@ -43,6 +44,8 @@
 - An empty output is replaced even if it can't be read.
 - `unpack` can write to a named pipe. `pack` refuses one with exit code 2, but takes /dev/stdout.
 - `report` refuses an empty file as a truncated archive. `pack` takes it as an empty source.
+- A source of only spacing, comments or a byte-order mark isn't empty. If an empty source is refused, that's
+  said before anything else that's wrong with what ARCHIVE or its backup holds.
 - Comments and strings may hold any bytes, valid UTF-8 or not. Names are ASCII letters, digits and `_`.
   A byte-order mark is allowed at the start of a file, and is kept.
 - A string ends on its own line, and `\` escapes the next byte. `/* */` comments don't nest.

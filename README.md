@@ -38,6 +38,10 @@ If the output is an ordinary file that isn't empty, or a link to one, `pack` rep
 with an archive's first byte, and `unpack` only if it already holds exactly the source. `--force` replaces
 any file but the input.
 
+A pipe that fails usually gives `pack` a source of no bytes. So without `--force`, an empty source never changes
+an ordinary file that isn't empty: `pack` says so, and exits with 2. **A source that's cut short but still parses
+can't be detected,** and is packed as it stands.
+
 `pack`, `unpack`, `report` and `costs` refuse a source of more than `--max-source BYTES`, by default
 20,000,000. An archive that declares a larger source is refused before any of it is decoded, unless it's
 damaged, which is reported first. The archive's own size isn't bounded. Raise the option to pack or open
@@ -176,6 +180,7 @@ These are proved, except where they say otherwise. Two gaps run through them:
   the input.
 - Without `--force`, `pack` replaces an ordinary file only if it's empty or begins with an archive's first
   byte, and `unpack` only if it's empty or holds the same source.
+- Without `--force`, an empty source replaces an ordinary file only if that's empty or holds the same archive.
 
 These rules, and those for backups, go by what a file held when the command looked. Whatever is saved there
 between that look and the write can be lost, even with `--backup`. Nor do they protect a file that standard

@@ -168,8 +168,9 @@ spec fn has_refused_input() -> Bool {
 spec fn has_kept_output() -> Bool {
   any cli.read<Command>(_, _, _, _, _) returned command {
     match command {
-      :pack(_, _, _, saving, _, _) =>
-        not saving.force and archive.pack returned _ and check_replaces_archive failed _
+      :pack(_, _, _, saving, _, _) => not saving.force
+        and archive.pack returned _
+        and (check_wipes_nothing failed _ or check_replaces_archive failed _)
       :unpack(_, _, saving, _) =>
         not saving.force and archive.unpack returned _ and check_changes_nothing failed _
       else => false
@@ -371,6 +372,17 @@ fn check_changes_nothing(output: cli.File, source: [u8]) {
   }
 }
 
+// An empty source parses, but it's also what a pipe gives when it fails.
+fn check_wipes_nothing(output: Output, empty_archive: [u8]) {
+  wipes = would_lose(output, empty_archive) catch error {
+    fail OutputKept { reason: "the source is empty, and {unchecked(error).reason}" }
+  }
+
+  if wipes {
+    fail OutputKept { reason: "the source is empty, but {output.name} isn't" }
+  }
+}
+
 fn backup_name(name: Setting) -> Setting {
   if not name.ends_with(".kpk") { return "{name}.bak" }
 
@@ -461,6 +473,10 @@ fn save_entry(input: cli.File, output: cli.File, entry: Entry, saving: Saving, k
   claim before io.Folder.lock(_) { keeping.backup }
 
   _turn = if keeping.backup { take_turn(output) } else { none }
+  if not saving.force and entry.source.is_empty() {
+    check_wipes_nothing(Output(output), entry.archive)
+  }
+
   needs_backup = keeping.backup and would_lose(Output(output), entry.archive)
   backup = backup_of(output)
   if needs_backup { check_backup_fit(input.path(), output.path(), backup) }

@@ -686,3 +686,14 @@ test "an empty source packs just where it changes nothing, unless it's forced" w
     }
   })
 }
+
+test "an empty source is named as the trouble even if the output can't be read" with scenarios {
+  with_tool(() => {
+    write_file("empty.kick", "")
+    write_file("e.kpk", previous)
+    file_details.chmod("e.kpk", 0o200)
+    reason = "the source is empty, and e.kpk: access is denied, so it can't be checked"
+    expect run_command("pack empty.kick e.kpk " + each("", "--backup"))
+      == CommandResult { exit_code: 2, stderr: "kickpack: {reason}; give --force to replace it\n" }
+  })
+}

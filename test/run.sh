@@ -34,6 +34,8 @@ cp entry kept
 "$PROGRAM" unpack cut 2> /dev/null | expect_exit 2 "$PROGRAM" pack /dev/stdin entry --limit 512
 expect_text err 'the source is empty'
 cmp entry kept
+: | expect_exit 0 "$PROGRAM" pack /dev/stdin /dev/null
+"$PROGRAM" pack /dev/null /dev/stdout >> kept 2> err
 
 printf 'on tick() {\n  kick(ball)\n}\n' > bad.kick
 expect_exit 1 "$PROGRAM" pack bad.kick entry
