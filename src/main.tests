@@ -697,3 +697,20 @@ test "an empty source is named as the trouble even if the output can't be read" 
       == CommandResult { exit_code: 2, stderr: "kickpack: {reason}; give --force to replace it\n" }
   })
 }
+
+test "a pack with no room, or a write-protected entry, keeps my step back" with scenarios {
+  backup = each<List<u8>?>(earlier, none)
+  with_tool(() => {
+    write_file("e.kpk", previous)
+    set_file("e.bak", backup)
+    if each(true, false) {
+      scenarios.main_host().edit_disk(disk => { disk.max_file_size = previous.size })
+    } else {
+      file_details.chmod("e.kpk", 0o400)
+    }
+
+    outcome = run_command("pack team.kick e.kpk --backup")
+    expect outcome.exit_code == 2 and outcome.stderr.contains("e.kpk")
+    expect read_file_bytes("e.kpk") == previous and read_file_bytes("e.bak") == backup
+  })
+}

@@ -110,6 +110,17 @@ begin stream log
 pack 0 /dev/fd/1 >> log
 cat ../previous ../new | cmp - log
 
+# There's room for the backup, but not for the new entry.
+begin no_room e.kpk
+cp ../new e.bak
+"$PROGRAM" generate --size 20000 > ../larger.kick
+code=0
+(trap '' XFSZ; ulimit -f 1; exec "$PROGRAM" pack ../larger.kick e.kpk --backup 2> err) || code=$?
+test "$code" = 2
+cmp e.kpk ../previous
+cmp e.bak ../new
+test "$(ls -A | wc -l)" -eq 3
+
 # What's kept isn't a source, so --max-source doesn't bound it.
 begin large e.kpk
 head -c 30000000 /dev/zero >> e.kpk
