@@ -32,6 +32,7 @@
     old contents, byte for byte.
 16. Without `--backup`, `pack` does just what it did before there was one, except for rule 17.
 17. Without `--force`, a source of no bytes never changes an ordinary, non-empty file at ARCHIVE.
+18. When `pack` is refused, has no room, or may not write a file, my entry and its backup stay as they were.
 
 ## Other rules
 - `--limit` has no default. It's compared with the whole archive, header and checksum included.
@@ -70,7 +71,8 @@
   at its name is followed. When none is due, its name isn't looked at.
 - Only a lower-case `.kpk` is replaced, so `entry.KPK` is kept as `entry.KPK.bak`.
 - A new backup gets ARCHIVE's permissions, less the umask. One that's replaced keeps its own.
-- The backup is saved first. If ARCHIVE then can't be saved, both hold the old entry, and the earlier backup
-  is gone.
+- `pack --backup` writes both files in full before it replaces either, so it needs room for both at once. It
+  replaces the backup first. Any failure from then on counts as a late one, even if the disk says that it's
+  full: nothing is put back, and the message names what was replaced.
 - Runs of `pack --backup` whose ARCHIVEs are named in the same folder take turns to save, by a lock on that
   folder. If it can't be locked, they go ahead without.

@@ -57,8 +57,10 @@ something larger, but sources of gigabytes aren't supported: they may exhaust me
 - If ARCHIVE already holds the new archive, or is missing, empty, a device or a standard stream, no backup is
   made, and the earlier one stays.
 - If ARCHIVE is a link, the backup is named after the link, and holds the bytes that it led to.
-- If ARCHIVE can't be read or the backup can't be written, `pack` names that file, exits with 2 and leaves
-  ARCHIVE as it was.
+- If ARCHIVE can't be read, or either file may not be written or has no room, `pack` names that file, exits
+  with 2 and leaves both as they were.
+- If the disk fails once both have been written out, `pack` exits with 2 and adds which of them "may already
+  have been replaced". Your previous entry is then in one of the two.
 
 ## What to cut
 
@@ -193,6 +195,7 @@ output or standard error has been sent to, even if you name the stream, as /dev/
 - The earlier backup is never replaced by an empty file, or by a copy of the new archive.
 - The backup is never written to a device, or to ARCHIVE itself through a symbolic link. Without `--force`,
   it replaces only a file that's empty or begins with an archive's first byte.
+- The backup isn't touched until the new entry has been written out beside ARCHIVE, and synced.
 - Without `--backup`, nothing is copied or locked.
 
 **`--max-source`**
@@ -228,6 +231,8 @@ output or standard error has been sent to, even if you name the stream, as /dev/
 - Output is saved whole or not at all.
 - After a crash or a failing disk during `pack --backup`, the previous entry is whole in ARCHIVE or in the
   backup.
+- Without room or the right to write, `pack --backup` changes neither file. Whichever call to the disk fails,
+  it names just the files that it has replaced.
 - Two runs of `pack --backup` at once leave what they would one after the other. That's tested where both
   name ARCHIVE in the same folder. Through a link in another folder, an entry can be lost: see the bug in
   REVIEWS.md.

@@ -1,5 +1,6 @@
 // The kickpack command. This is the only module that reads or writes anything.
 import cli
+import file_changes { Writer }
 import io
 import system { Setting }
 import ./archive { Entry }
@@ -48,8 +49,10 @@ claim before write_source(_, source) { is_allowed(source.size) }
 // Nothing is written in any other way, or for a source or an archive that's refused.
 claim before io.save_or_print(_, _) { archive.unpack returned _ }
 claim never uses io.save_or_print except [write_source]
-claim never uses io.save except [save_entry]
-claim never uses io.copy_file except [save_entry]
+claim never uses save_archive except [save_entry]
+claim never uses io.save except [save_archive]
+claim never uses io.copy_file except [save_archive]
+claim never uses file_changes.save_by_writer except [save_archive]
 claim never uses io.Folder.lock except [save_entry]
 
 claim never uses files except [
@@ -64,6 +67,9 @@ claim never uses files except [
   io.copy_file,
   io.save,
   io.save_or_print,
+  file_changes.save_by_writer,
+  Writer.add,
+  Writer.sync,
 ]
 
 spec fn spares(input: cli.File, output: cli.File?) -> Bool {
@@ -91,10 +97,6 @@ spec fn loses_only_an_archive(output: Output) -> Bool {
   has_nothing_to_lose(output) or every contents: List<u8> {
     if io.holds(output.path.display(), contents) { contents.is_empty() or contents[0] == 0xfb }
   }
-}
-
-spec fn is_backed_up(output: cli.File, bytes: [u8]) -> Bool {
-  io.copy_file(output.path(), backup_of(output).path) returned _ or loses_nothing(output, bytes)
 }
 
 // Whether it was seen to have nothing that saving `bytes` would lose.
@@ -139,21 +141,8 @@ spec fn has_io_failed() -> Bool {
   io.is_same_file failed _
     or io.read failed _
     or read_source_or_archive failed io.Error
-    or io.save failed _
     or write_source failed _
     or io.write_stdout failed _
-}
-
-// Only `--backup` has this trouble, and only once the source has been accepted.
-spec fn has_backup_failed() -> Bool {
-  any cli.read<Command>(_, _, _, _, _) returned :pack(_, _, _, _, keeping, _) {
-    keeping.backup
-      and archive.pack returned _
-      and (take_turn failed _
-        or would_lose failed _
-        or check_backup_fit failed _
-        or io.copy_file failed _)
-  }
 }
 
 spec fn has_refused_input() -> Bool {
@@ -164,17 +153,10 @@ spec fn has_refused_input() -> Bool {
     or costs.survey failed _
 }
 
-// An output is kept only without `--force`, and only once the input has been accepted.
+// `unpack` keeps an output only without `--force`, and only once the archive has been accepted.
 spec fn has_kept_output() -> Bool {
-  any cli.read<Command>(_, _, _, _, _) returned command {
-    match command {
-      :pack(_, _, _, saving, _, _) => not saving.force
-        and archive.pack returned _
-        and (check_wipes_nothing failed _ or check_replaces_archive failed _)
-      :unpack(_, _, saving, _) =>
-        not saving.force and archive.unpack returned _ and check_changes_nothing failed _
-      else => false
-    }
+  any cli.read<Command>(_, _, _, _, _) returned :unpack(_, _, saving, _) {
+    not saving.force and archive.unpack returned _ and check_changes_nothing failed _
   }
 }
 
@@ -241,6 +223,9 @@ data OutputKept { reason: Text }
 
 // A backup that can't be made even with `--force`, and why.
 data BackupUnfit { name: Text, reason: Text }
+
+// A save that failed so late that it may have replaced these files.
+data FailedLate { error: io.Error, names: List<Text> }
 
 fn check_apart(input: cli.File, output: cli.File?) {
   if output is some(file) and io.is_same_file(input.path(), file.path()) { fail OutputIsInput {} }
@@ -427,47 +412,101 @@ fn take_turn(output: cli.File) -> io.Lock? {
   }
 }
 
+// A file as it was before a save.
+data Seen { file: Output, stat: io.Stat? }
+
+fn look_at(files: [Output]) -> List<Seen> {
+  files.map(file => Seen { file, stat: io.stat(file.path) })
+}
+
+fn Seen.may_be_replaced(self) -> Bool {
+  now = io.stat(@file.path) catch _ { return true }
+  now != @stat and now?.kind == :file
+}
+
+// Saves `bytes` in `output`, and what that held in `backup`. Both are written in full before either
+// replaces anything, so that's when a lack of room or of rights shows.
+fn save_archive(output: Path, bytes: [u8], backup: Path?) {
+  claim before io.save(path, saved) { path == output and saved == bytes and backup is none }
+  claim before file_changes.save_by_writer(path, _, _) { path == output }
+  claim before Writer.add(_, added) { added == bytes and Writer.add never called }
+  claim before io.copy_file(from, to) {
+    from == output
+      and to == backup
+      and Writer.sync returned _
+      and not file_changes.save_by_writer returned _
+  }
+
+  claim if succeeds { io.save returned _ or file_changes.save_by_writer returned _ }
+
+  kept = backup else return io.save(output, bytes)
+  file_changes.save_by_writer(output, draft => {
+    // The draft replaces `output` only if this succeeds.
+    claim if succeeds { Writer.add returned _ and io.copy_file returned _ }
+
+    draft.add(bytes)
+    draft.sync()
+    io.copy_file(output, kept)
+  })
+}
+
 fn save_entry(input: cli.File, output: cli.File, entry: Entry, saving: Saving, keeping: Keeping) {
-  claim before io.save(path, bytes) { path == output.path() and bytes == entry.archive }
+  claim before save_archive(path, bytes, _) { path == output.path() and bytes == entry.archive }
+  claim if succeeds { save_archive returned _ }
+
+  // It fails only for trouble with a file, or to keep one that `--force` would replace.
+  claim if fails {
+    save_archive failed _
+      or (keeping.backup
+        and (take_turn failed _
+          or would_lose failed _
+          or check_backup_fit failed _
+          or look_at failed _))
+      or (not saving.force and (check_wipes_nothing failed _ or check_replaces_archive failed _))
+  }
 
   // Unless it's forced to, `pack` replaces nothing but an archive.
-  claim before io.save(_, _) { saving.force or loses_only_an_archive(Output(output)) }
+  claim before save_archive(_, _, _) { saving.force or loses_only_an_archive(Output(output)) }
 
   // Nor does a source of no bytes change what a file holds.
-  claim before io.save(_, bytes) {
+  claim before save_archive(_, bytes, _) {
     saving.force or not entry.source.is_empty() or loses_nothing(output, bytes)
   }
 
-  // With `--backup`, a file is saved over only once it has been copied, unless that loses nothing.
-  claim before io.save(_, bytes) { not keeping.backup or is_backed_up(output, bytes) }
+  // With `--backup`, a file is saved over only with a copy, unless that loses nothing.
+  claim before save_archive(_, bytes, backup) {
+    not keeping.backup or backup is not none or loses_nothing(output, bytes)
+  }
 
-  // Only `--backup` copies anything: the output, before it's replaced, and never onto the input.
-  claim before io.copy_file(from, to) {
-    keeping.backup
-      and from == output.path()
-      and to == backup_of(output).path
-      and io.is_same_file(input.path(), to) returned false
-      and io.save never called
+  // Only `--backup` copies anything, and never onto the input.
+  claim before save_archive(_, _, backup) {
+    if backup is some(to) {
+      keeping.backup
+        and to == backup_of(output).path
+        and io.is_same_file(input.path(), to) returned false
+    }
   }
 
   // The copy isn't lost in a device, or to the save that follows it.
-  claim before io.copy_file(from, to) {
-    (any io.stat(path) returned found {
-      path == to and if found is some(stat) { stat.kind == :file }
-    }) and (io.is_same_file(from, to) returned false or (was_no_link(from) and was_no_link(to)))
+  claim before save_archive(from, _, backup) {
+    if backup is some(to) {
+      (any io.stat(path) returned found {
+        path == to and if found is some(stat) { stat.kind == :file }
+      }) and (io.is_same_file(from, to) returned false or (was_no_link(from) and was_no_link(to)))
+    }
   }
 
   // The earlier backup is never lost to an empty file, or to a copy of the new entry.
-  claim before io.copy_file(from, _) {
-    every contents: List<u8> {
-      if io.holds(from.display(), contents) {
-        not contents.is_empty() and contents != entry.archive
-      }
+  claim before save_archive(from, bytes, backup) {
+    backup is none or every contents: List<u8> {
+      if io.holds(from.display(), contents) { not contents.is_empty() and contents != bytes }
     }
   }
 
   // Unless it's forced to, a backup replaces nothing but an archive either.
-  claim before io.copy_file(_, _) { saving.force or loses_only_an_archive(backup_of(output)) }
+  claim before save_archive(_, _, backup) {
+    backup is none or saving.force or loses_only_an_archive(backup_of(output))
+  }
 
   // Only `--backup` takes a lock.
   claim before io.Folder.lock(_) { keeping.backup }
@@ -480,13 +519,28 @@ fn save_entry(input: cli.File, output: cli.File, entry: Entry, saving: Saving, k
   needs_backup = keeping.backup and would_lose(Output(output), entry.archive)
   backup = backup_of(output)
   if needs_backup { check_backup_fit(input.path(), output.path(), backup) }
+  watched = if needs_backup {
+    look_at([Output(output), backup])
+  } else if keeping.backup {
+    look_at([Output(output)])
+  } else {
+    []
+  }
+
   if not saving.force {
     check_replaces_archive(Output(output))
     if needs_backup { check_replaces_archive(backup) }
   }
 
-  if needs_backup { io.copy_file(output.path(), backup.path) }
-  io.save(output.path(), entry.archive)
+  save_archive(
+    output.path(),
+    entry.archive,
+    if needs_backup { backup.path } else { none },
+  ) catch error {
+    names = watched.filter(seen => seen.may_be_replaced()).map(seen => seen.file.name)
+    if names.is_empty() { fail error }
+    fail FailedLate { error, names }
+  }
 }
 
 fn write_source(output: cli.File?, source: [u8]) {
@@ -595,8 +649,8 @@ fn main() -> u8 {
     or cli.read<Command> failed _
     or any cli.read<Command>(_, _, _, _, _) returned command {
       match command {
-        :pack(_, _, contest, _, _, _) => any io.save(_, saved) returned _ {
-          result == code_for(saved.size, contest)
+        :pack(_, _, contest, _, _, _) => any save_entry(_, _, entry, _, _) returned _ {
+          result == code_for(entry.archive.size, contest)
         }
         :unpack(_, _, _, _) => result == 0 and write_source returned _
         :report(input, contest, _) => any judge(entry, _) returned _ {
@@ -621,7 +675,7 @@ fn main() -> u8 {
     or cli.read<Command> failed _
     or io.is_same_file returned true
     or has_io_failed()
-    or has_backup_failed()
+    or save_entry failed _
     or has_kept_output()
 
   command = cli.read<Command>("kickpack") catch e { return cli.report(e) }
@@ -637,6 +691,10 @@ fn main() -> u8 {
       BackupUnfit(unfit) => io.report(
         Exit.cannot_run.code,
         system.unquoted_line("kickpack: the backup {unfit.name} {unfit.reason}"),
+      )
+      FailedLate(late) => io.report(
+        Exit.cannot_run.code,
+        "kickpack: {late.error}; {system.unquoted_line(late.names.join(" and "))} may already have been replaced",
       )
       io.Error(error) => io.report(Exit.cannot_run.code, "kickpack: {error}")
     }
