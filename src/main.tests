@@ -798,3 +798,21 @@ test "whichever call fails, pack says just which files it has replaced" with sce
     expect has_failed_late  // There were no more calls than were tried.
   })
 }
+
+const damage_refusal = CommandResult {
+  exit_code: 2,
+  stderr: "kickpack: e.kpk is damaged, but its backup e.bak is sound; pack without --backup to keep that backup, or give --force to replace it\n",
+}
+
+test "a damaged entry doesn't replace my only sound copy" with scenarios {
+  sound = archive.pack(rovers).archive
+  with_tool(() => {
+    write_file("e.kpk", sound[..5])
+    write_file("e.bak", sound)
+    expect run_command("pack team.kick e.kpk --backup") == damage_refusal
+    expect read_file_bytes("e.kpk") == sound[..5] and read_file_bytes("e.bak") == sound
+
+    expect run_command("pack team.kick e.kpk").exit_code == 0
+    expect run_command("unpack e.bak") == CommandResult { stdout: rovers }
+  })
+}
