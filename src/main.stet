@@ -508,6 +508,18 @@ fn save_entry(input: cli.File, output: cli.File, entry: Entry, saving: Saving, k
     backup is none or saving.force or loses_only_an_archive(backup_of(output))
   }
 
+  // Nor does a damaged archive replace a sound one.
+  claim before save_archive(from, _, backup) {
+    if backup is some(to) and not saving.force {
+      (any io.stat(path) returned found { path == to and holds_nothing(found) })
+        or every copied: List<u8>, replaced: List<u8> {
+          if io.holds(from.display(), copied) and io.holds(to.display(), replaced) {
+            container.is_refused(replaced) or not container.is_refused(copied)
+          }
+        }
+    }
+  }
+
   // Only `--backup` takes a lock.
   claim before io.Folder.lock(_) { keeping.backup }
 

@@ -1,4 +1,5 @@
 // These tests run the real main on a simulated machine.
+import crc
 import file_details
 import system { FakeDisk }
 import server/scenarios {
@@ -814,5 +815,57 @@ test "a damaged entry doesn't replace my only sound copy" with scenarios {
 
     expect run_command("pack team.kick e.kpk").exit_code == 0
     expect run_command("unpack e.bak") == CommandResult { stdout: rovers }
+  })
+}
+
+// Returns the same contents marked as this version, with a good checksum.
+fn as_version(version: u8, sealed: [u8]) -> List<u8> {
+  var bytes = copy sealed[..sealed.size - 4]
+  bytes[1] = version
+  bytes.put_le32(crc.crc32(0, bytes))
+  bytes
+}
+
+test "a backup is refused just if a damaged archive would replace a sound one" with scenarios {
+  set_time_limit(120s)
+
+  // Only the header, the length and the checksum count, so these needn't decode or be in bounds.
+  whole = archive.pack(rovers).archive
+  sound: List<List<u8>> = [whole, as_version(1, whole), container.seal("?")]
+  flipped = whole[..6] + [~whole[6]] + whole[7..]
+  damaged: List<List<u8>> = [copy whole[..5], whole + [0], flipped, as_version(3, whole)]
+  output = each(sound + damaged)
+  force = each("", "--force")
+  with_tool(() => {
+    write_file("a.kick", "let a = 1;")
+    for backup in sound + damaged + [List<u8>()] {
+      write_file("e.kpk", output)
+      write_file("e.bak", backup)
+      outcome = run_command("pack a.kick e.kpk --backup --max-source 10 {force}")
+      if force == "" and damaged.has(output) and sound.has(backup) {
+        expect outcome == damage_refusal
+        expect read_file_bytes("e.kpk") == output and read_file_bytes("e.bak") == backup
+      } else {
+        expect outcome.exit_code == 0 and read_file_bytes("e.bak") == output
+      }
+    }
+  })
+}
+
+test "the other refusals come before the one for a damaged entry" with scenarios {
+  sound = archive.pack(rovers).archive
+  with_tool(() => {
+    write_file("e.kpk", "notes")
+    write_file("e.bak", sound)
+    expect run_command("pack team.kick e.kpk --backup").stderr.contains("e.kpk isn't an archive")
+
+    write_file("e.kpk", sound[..5])
+    expect run_command("pack bad.kick e.kpk --backup").exit_code == 1
+    file_details.chmod("e.bak", 0o200)
+    expect run_command("pack team.kick e.kpk --backup").stderr.contains("can't be checked")
+
+    // An empty backup has nothing to lose, even if it can't be read.
+    io.save("e.bak", [])
+    expect run_command("pack team.kick e.kpk --backup").exit_code == 0
   })
 }
