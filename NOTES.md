@@ -33,6 +33,7 @@
 16. Without `--backup`, `pack` does just what it did before there was one, except for rule 17.
 17. Without `--force`, a source of no bytes never changes an ordinary, non-empty file at ARCHIVE.
 18. When `pack` is refused, has no room, or may not write a file, my entry and its backup stay as they were.
+19. Without `--force`, a damaged archive never replaces a sound backup.
 
 ## Other rules
 - `--limit` has no default. It's compared with the whole archive, header and checksum included.
@@ -69,6 +70,8 @@
 - When a backup is due, `pack` exits with 2, even with `--force`, if the backup is the source (rule 5), or if
   it isn't an ordinary file or a symbolic link makes it the same file as ARCHIVE (rule 15). Any other link
   at its name is followed. When none is due, its name isn't looked at.
+- An archive of an unknown version counts as damaged for rule 19. One whose contents don't decode counts as
+  sound, if its header, length and checksum are right.
 - Only a lower-case `.kpk` is replaced, so `entry.KPK` is kept as `entry.KPK.bak`.
 - A new backup gets ARCHIVE's permissions, less the umask. One that's replaced keeps its own.
 - `pack --backup` writes both files in full before it replaces either, so it needs room for both at once. It

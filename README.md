@@ -56,6 +56,9 @@ something larger, but sources of gigabytes aren't supported: they may exhaust me
   can't be read to find out.
 - If ARCHIVE already holds the new archive, or is missing, empty, a device or a standard stream, no backup is
   made, and the earlier one stays.
+- If ARCHIVE is damaged and the earlier backup is sound, `pack` exits with 2 and changes nothing. Pack without
+  `--backup` to keep that backup, or give `--force` to replace it. "Sound" means that the header, length and
+  checksum are right, in either version of the format. To tell, `pack` reads each file whole, but decodes neither.
 - If ARCHIVE is a link, the backup is named after the link, and holds the bytes that it led to.
 - If ARCHIVE can't be read, or either file may not be written or has no room, `pack` names that file, exits
   with 2 and leaves both as they were.
@@ -195,6 +198,7 @@ output or standard error has been sent to, even if you name the stream, as /dev/
 - The earlier backup is never replaced by an empty file, or by a copy of the new archive.
 - The backup is never written to a device, or to ARCHIVE itself through a symbolic link. Without `--force`,
   it replaces only a file that's empty or begins with an archive's first byte.
+- Without `--force`, a damaged archive never replaces a sound backup.
 - The backup isn't touched until the new entry has been written out beside ARCHIVE, and synced.
 - Without `--backup`, nothing is copied or locked.
 

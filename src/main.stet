@@ -60,6 +60,8 @@ claim never uses files except [
   io.is_same_file,
   io.stat,
   io.stat_no_follow,
+  io.open,
+  io.File.read_all,
   io.reader,
   io.Reader.fill,
   io.Folder.open_to_edit,
@@ -106,6 +108,15 @@ spec fn loses_nothing(output: cli.File, bytes: [u8]) -> Bool {
     or every contents: List<u8> {
       if io.holds(output.path().display(), contents) { contents.is_empty() or contents == bytes }
     }
+}
+
+// Whether a copy wouldn't put a damaged archive in place of a sound one.
+spec fn spoils_nothing(from: Path, to: Path) -> Bool {
+  every copied: List<u8>, replaced: List<u8> {
+    if io.holds(from.display(), copied) and io.holds(to.display(), replaced) {
+      container.is_refused(replaced) or not container.is_refused(copied)
+    }
+  }
 }
 
 spec fn was_no_link(file: Path) -> Bool {
@@ -220,6 +231,9 @@ data OutputIsInput {}
 
 // An output that only `--force` would replace, and why.
 data OutputKept { reason: Text }
+
+// An output that's damaged, so that only `--force` would copy it over its sound backup.
+data OutputDamaged { name: Text, backup: Text }
 
 // A backup that can't be made even with `--force`, and why.
 data BackupUnfit { name: Text, reason: Text }
@@ -415,13 +429,29 @@ fn take_turn(output: cli.File) -> io.Lock? {
 // A file as it was before a save.
 data Seen { file: Output, stat: io.Stat? }
 
-fn look_at(files: [Output]) -> List<Seen> {
-  files.map(file => Seen { file, stat: io.stat(file.path) })
-}
+fn look_at(file: Output) -> Seen { Seen { file, stat: io.stat(file.path) } }
 
 fn Seen.may_be_replaced(self) -> Bool {
   now = io.stat(@file.path) catch _ { return true }
   now != @stat and now?.kind == :file
+}
+
+fn holds_sound_archive(path: Path) -> Bool {
+  claim every contents: List<u8> {
+    if succeeds and io.holds(path.display(), contents) { result != container.is_refused(contents) }
+  }
+
+  bytes = io.open(path).read_all()
+  _ = container.open(bytes) catch _ { return false }
+  true
+}
+
+fn check_keeps_sound_backup(output: Output, backup: Seen) {
+  // An empty file isn't opened, since it may be replaced even if it can't be read.
+  has_backup = backup.stat is some(stat) and stat.size != 0
+  if has_backup and holds_sound_archive(backup.file.path) and not holds_sound_archive(output.path) {
+    fail OutputDamaged { name: output.name, backup: backup.file.name }
+  }
 }
 
 // Saves `bytes` in `output`, and what that held in `backup`. Both are written in full before either
@@ -463,6 +493,7 @@ fn save_entry(input: cli.File, output: cli.File, entry: Entry, saving: Saving, k
           or check_backup_fit failed _
           or look_at failed _))
       or (not saving.force and (check_wipes_nothing failed _ or check_replaces_archive failed _))
+      or (keeping.backup and not saving.force and check_keeps_sound_backup failed _)
   }
 
   // Unless it's forced to, `pack` replaces nothing but an archive.
@@ -512,11 +543,7 @@ fn save_entry(input: cli.File, output: cli.File, entry: Entry, saving: Saving, k
   claim before save_archive(from, _, backup) {
     if backup is some(to) and not saving.force {
       (any io.stat(path) returned found { path == to and holds_nothing(found) })
-        or every copied: List<u8>, replaced: List<u8> {
-          if io.holds(from.display(), copied) and io.holds(to.display(), replaced) {
-            container.is_refused(replaced) or not container.is_refused(copied)
-          }
-        }
+        or spoils_nothing(from, to)
     }
   }
 
@@ -531,25 +558,22 @@ fn save_entry(input: cli.File, output: cli.File, entry: Entry, saving: Saving, k
   needs_backup = keeping.backup and would_lose(Output(output), entry.archive)
   backup = backup_of(output)
   if needs_backup { check_backup_fit(input.path(), output.path(), backup) }
-  watched = if needs_backup {
-    look_at([Output(output), backup])
-  } else if keeping.backup {
-    look_at([Output(output)])
-  } else {
-    []
-  }
-
+  seen_output = if keeping.backup { look_at(Output(output)) } else { none }
+  seen_backup = if needs_backup { look_at(backup) } else { none }
   if not saving.force {
     check_replaces_archive(Output(output))
-    if needs_backup { check_replaces_archive(backup) }
+    if seen_backup is some(earlier) {
+      check_replaces_archive(backup)
+      check_keeps_sound_backup(Output(output), earlier)
+    }
   }
 
-  save_archive(
-    output.path(),
-    entry.archive,
-    if needs_backup { backup.path } else { none },
-  ) catch error {
-    names = watched.filter(seen => seen.may_be_replaced()).map(seen => seen.file.name)
+  copy_to = if needs_backup { backup.path } else { none }
+  save_archive(output.path(), entry.archive, copy_to) catch error {
+    names = [seen_output, seen_backup].filter_map(it => {
+      if it is some(seen) and seen.may_be_replaced() { copy seen.file.name } else { none }
+    })
+
     if names.is_empty() { fail error }
     fail FailedLate { error, names }
   }
@@ -699,6 +723,13 @@ fn main() -> u8 {
       OutputKept(kept) => io.report(
         Exit.cannot_run.code,
         "kickpack: {system.unquoted_line(kept.reason)}; give --force to replace it",
+      )
+      OutputDamaged(damaged) => io.report(
+        Exit.cannot_run.code,
+        system.unquoted_line(
+          "kickpack: {damaged.name} is damaged, but its backup {damaged.backup} is sound; "
+            + "pack without --backup to keep that backup, or give --force to replace it"
+        ),
       )
       BackupUnfit(unfit) => io.report(
         Exit.cannot_run.code,
