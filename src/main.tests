@@ -647,6 +647,20 @@ test "two packs at once each keep what they replace" with scenarios {
   })
 }
 
+test "two packs at once keep all three entries, though one goes through a link" with scenarios {
+  set_time_limit(120s)
+  with_tool(() => {
+    write_file("other.kick", "let a = 1;\n")
+    write_file("e.kpk", previous)
+    io.make_folders("sub")
+    file_details.make_symlink("../e.kpk", "sub/e.kpk")
+    scenarios.check_concurrent(
+      "pack team.kick e.kpk --backup",
+      "pack other.kick sub/e.kpk --backup",
+    )
+  })
+}
+
 const empty_source_refusal = CommandResult {
   exit_code: 2,
   stderr: "kickpack: the source is empty, but e.kpk isn't; give --force to replace it\n",

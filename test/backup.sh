@@ -110,6 +110,20 @@ begin stream log
 pack 0 /dev/fd/1 >> log
 cat ../previous ../new | cmp - log
 
+# Two runs at once reach one file, and one of them goes through a link in another folder.
+echo 'let c = 3;' > ../other.kick
+"$PROGRAM" pack ../other.kick ../other 2> err
+all_three=$(cksum ../previous ../new ../other | cut -d ' ' -f 1 | sort)
+for try in $(seq 40); do
+  begin "at_once_$try" e.kpk
+  mkdir sub
+  ln -s ../e.kpk sub/e.kpk
+  timeout 60 "$PROGRAM" pack ../other.kick sub/e.kpk --backup 2> sub/err &
+  pack 0 e.kpk
+  wait $!
+  test "$(cksum e.kpk e.bak sub/e.bak | cut -d ' ' -f 1 | sort)" = "$all_three"
+done
+
 # There's room for the backup, but not for the new entry.
 begin no_room e.kpk
 cp ../new e.bak
