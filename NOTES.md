@@ -34,6 +34,8 @@
 17. Without `--force`, a source of no bytes never changes an ordinary, non-empty file at ARCHIVE.
 18. When `pack` is refused, has no room, or may not write a file, my entry and its backup stay as they were.
 19. Without `--force`, a damaged archive never replaces a sound backup.
+20. Two runs of `pack --backup` that reach one file, through whatever symbolic links, leave what they would one
+    after the other. A `pack` without `--backup` waits for no lock.
 
 ## Other rules
 - `--limit` has no default. It's compared with the whole archive, header and checksum included.
@@ -69,7 +71,7 @@
 - `--backup` doesn't stand in for `--force` when ARCHIVE isn't an archive.
 - When a backup is due, `pack` exits with 2, even with `--force`, if the backup is the source (rule 5), or if
   it isn't an ordinary file or a symbolic link makes it the same file as ARCHIVE (rule 15). Any other link
-  at its name is followed. When none is due, its name isn't looked at.
+  at its name is followed. When none is due, nothing at its name is refused or changed.
 - An archive of an unknown version counts as damaged for rule 19. One whose contents don't decode counts as
   sound, if its header, length and checksum are right.
 - Only a lower-case `.kpk` is replaced, so `entry.KPK` is kept as `entry.KPK.bak`.
@@ -77,5 +79,5 @@
 - `pack --backup` writes both files in full before it replaces either, so it needs room for both at once. It
   replaces the backup first. Any failure from then on counts as a late one, even if the disk says that it's
   full: nothing is put back, and the message names what was replaced.
-- Runs of `pack --backup` whose ARCHIVEs are named in the same folder take turns to save, by a lock on that
-  folder. If it can't be locked, they go ahead without.
+- `pack --backup` takes its turn by locking the folders that ARCHIVE and its backup are really in, so it waits
+  for any program's lock on either. If one can't be locked, it goes ahead without.

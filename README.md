@@ -60,6 +60,8 @@ something larger, but sources of gigabytes aren't supported: they may exhaust me
   `--backup` to keep that backup, or give `--force` to replace it. "Sound" means that the header, length and
   checksum are right, in either version of the format. To tell, `pack` reads each file whole, but decodes neither.
 - If ARCHIVE is a link, the backup is named after the link, and holds the bytes that it led to.
+- Two runs of `pack --backup` that reach one file take turns, whatever symbolic links they go through. A `pack`
+  without `--backup` doesn't wait.
 - If ARCHIVE can't be read, or either file may not be written or has no room, `pack` names that file, exits
   with 2 and leaves both as they were.
 - If the disk fails once both have been written out, `pack` exits with 2 and adds which of them "may already
@@ -237,9 +239,8 @@ output or standard error has been sent to, even if you name the stream, as /dev/
   backup.
 - Without room or the right to write, `pack --backup` changes neither file. Whichever call to the disk fails,
   it names just the files that it has replaced.
-- Two runs of `pack --backup` at once leave what they would one after the other. That's tested where both
-  name ARCHIVE in the same folder. Through a link in another folder, an entry can be lost: see the bug in
-  REVIEWS.md.
+- Two runs of `pack --backup` at once leave what they would one after the other. That holds through
+  symbolic links too, so long as the folders that the files are really in can be locked.
 - Devices and pipes need no `--force`, and an endless source is refused (test/run.sh).
 - Forged contents with a valid checksum don't crash the decoder.
 

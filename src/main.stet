@@ -1,6 +1,7 @@
 // The kickpack command. This is the only module that reads or writes anything.
 import cli
 import file_changes { Writer }
+import file_details
 import io
 import system { Setting }
 import ./archive { Entry }
@@ -64,7 +65,9 @@ claim never uses files except [
   io.File.read_all,
   io.reader,
   io.Reader.fill,
-  io.Folder.open_to_edit,
+  file_details.resolve_link,
+  file_details.with_parent,
+  file_details.metadata_of,
   io.Folder.lock,
   io.copy_file,
   io.save,
@@ -414,16 +417,33 @@ fn check_backup_fit(input: Path, output: Path, backup: Output) {
   }
 }
 
-// Waits for any other `pack --backup` in the same folder, which could otherwise save an entry
-// between our backup and our save. A folder that can't be locked is used without, and if it can't
-// be used at all, a later step names the file.
-fn take_turn(output: cli.File) -> io.Lock? {
-  io.Folder.open_to_edit("{output.setting().parent_folder()}").lock() catch io.Error {
+// Calls `f` with the folder of the file that `path` leads to, which needn't exist. A folder that
+// can't be locked is used without, and if it can't be used at all, a later step names the file.
+fn with_folder_to_lock<T: Owned>(path: Path, f: fn(io.Folder) -> T fails io.Error) -> T? {
+  file_details.with_parent(
+    file_details.resolve_link(path),
+    (folder, _) => f(folder),
+  ) catch io.Error {
     reason: :missing | :not_folder | :invalid | :denied | :read_only | :unsupported,
     ..,
   } {
     return none
   }
+}
+
+// Waits for any other `pack --backup` that could replace one of these files between our look and
+// our save. A save makes a new file, so it's their folders that are locked. Every run takes those
+// in the same order, and each just once, whatever it's called, or it could wait forever.
+fn take_turn(files: [Path]) -> List<io.Lock> {
+  var by_folder = Map<(Int, Int), Path>()
+  for file in files {
+    folder = with_folder_to_lock(file, it => file_details.metadata_of(it)) else continue
+    by_folder[(folder.device, folder.inode)] = file
+  }
+
+  by_folder.entry_list()
+    .sorted_by(it => it.key)
+    .filter_map(it => with_folder_to_lock(it.value, folder => folder.lock()))
 }
 
 // A file as it was before a save.
@@ -550,13 +570,13 @@ fn save_entry(input: cli.File, output: cli.File, entry: Entry, saving: Saving, k
   // Only `--backup` takes a lock.
   claim before io.Folder.lock(_) { keeping.backup }
 
-  _turn = if keeping.backup { take_turn(output) } else { none }
+  backup = backup_of(output)
+  _turn = if keeping.backup { take_turn([output.path(), backup.path]) } else { [] }
   if not saving.force and entry.source.is_empty() {
     check_wipes_nothing(Output(output), entry.archive)
   }
 
   needs_backup = keeping.backup and would_lose(Output(output), entry.archive)
-  backup = backup_of(output)
   if needs_backup { check_backup_fit(input.path(), output.path(), backup) }
   seen_output = if keeping.backup { look_at(Output(output)) } else { none }
   seen_backup = if needs_backup { look_at(backup) } else { none }
