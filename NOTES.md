@@ -1,10 +1,7 @@
 # Notes
 
 ## Open questions about the spec
-- **Should `--backup` replace a `.bak` file that isn't an archive, without `--force`?** You asked not to need
-  `--force` for the earlier backup, but rule 9 forbids this, and `team.bak` may be an editor's copy of your
-  source. So I kept rule 9: `pack` exits with 2 and changes nothing. A backup of an archive never needs
-  `--force`. But once `--force --backup` has kept something else, replacing that backup needs `--force` too.
+None.
 
 ## Rules that must always hold
 1. Unpacking gives me back my file exactly, with every comment and blank line, even where names are
@@ -69,6 +66,8 @@
 - A built-in name counts as undeclared when `costs` decides what's unused, so a `fn shoot` isn't marked if
   `shoot` is called above it. The owner has settled that.
 - `--backup` doesn't stand in for `--force` when ARCHIVE isn't an archive.
+- Replacing a `.bak` file that isn't an archive needs `--force`, even if `--force --backup` made it. The owner
+  has settled that.
 - When a backup is due, `pack` exits with 2, even with `--force`, if the backup is the source (rule 5), or if
   it isn't an ordinary file or a symbolic link makes it the same file as ARCHIVE (rule 15). Any other link
   at its name is followed. When none is due, nothing at its name is refused or changed.
