@@ -58,7 +58,7 @@ something larger, but sources of gigabytes aren't supported: they may exhaust me
   made, and the earlier one stays.
 - If ARCHIVE is damaged and the earlier backup is sound, `pack` exits with 2 and changes nothing. Pack without
   `--backup` to keep that backup, or give `--force` to replace it. "Sound" means that the header, length and
-  checksum are right, in either version of the format. To tell, `pack` reads each file whole, but decodes neither.
+  checksum are right, in either version of the format. To tell, `pack` may read both whole, but decodes neither.
 - If ARCHIVE is a link, the backup is named after the link, and holds the bytes that it led to.
 - Two runs of `pack --backup` that reach one file take turns, whatever symbolic links they go through. A `pack`
   without `--backup` doesn't wait.

@@ -469,7 +469,7 @@ fn holds_sound_archive(path: Path) -> Bool {
 fn check_keeps_sound_backup(output: Output, backup: Seen) {
   // An empty file isn't opened, since it may be replaced even if it can't be read.
   has_backup = backup.stat is some(stat) and stat.size != 0
-  if has_backup and holds_sound_archive(backup.file.path) and not holds_sound_archive(output.path) {
+  if has_backup and not holds_sound_archive(output.path) and holds_sound_archive(backup.file.path) {
     fail OutputDamaged { name: output.name, backup: backup.file.name }
   }
 }
