@@ -480,6 +480,7 @@ fn save_archive(output: Path, bytes: [u8], backup: Path?) {
   claim before io.save(path, saved) { path == output and saved == bytes and backup is none }
   claim before file_changes.save_by_writer(path, _, _) { path == output }
   claim before Writer.add(_, added) { added == bytes and Writer.add never called }
+  claim before Writer.sync(_) { Writer.add returned _ }
   claim before io.copy_file(from, to) {
     from == output
       and to == backup
@@ -502,6 +503,7 @@ fn save_archive(output: Path, bytes: [u8], backup: Path?) {
 
 fn save_entry(input: cli.File, output: cli.File, entry: Entry, saving: Saving, keeping: Keeping) {
   claim before save_archive(path, bytes, _) { path == output.path() and bytes == entry.archive }
+  claim save_archive.calls.size <= 1
   claim if succeeds { save_archive returned _ }
 
   // It fails only for trouble with a file, or to keep one that `--force` would replace.
