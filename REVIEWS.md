@@ -1,5 +1,8 @@
 # Reviews
 
+Both bugs below have since been fixed, and so have gaps 1, 2, 11 and 14. For gap 12, `pack --backup` now says what
+it may have replaced.
+
 ## 2027-01-06, of commit 5017cc4
 
 One bug was found. It takes two runs at once and a link, so few users will meet it.
