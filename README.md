@@ -59,6 +59,7 @@ something larger, but sources of gigabytes aren't supported: they may exhaust me
 - If ARCHIVE is damaged and the earlier backup is sound, `pack` exits with 2 and changes nothing. Pack without
   `--backup` to keep that backup, or give `--force` to replace it. "Sound" means that the header, length and
   checksum are right, in either version of the format. To tell, `pack` may read both whole, but decodes neither.
+- `e` and `e.kpk` share e.bak, so packing one with `--backup` loses the other's step back.
 - If ARCHIVE is a link, the backup is named after the link, and holds the bytes that it led to.
 - Two runs of `pack --backup` that reach one file take turns, whatever symbolic links they go through. A `pack`
   without `--backup` doesn't wait.
@@ -116,6 +117,7 @@ A file holds `team`, `const`, `let`, `fn`, `on` and `player` declarations, and a
 them. A block has `let`, `const`, `fn`, `if`/`else`, `while`, `for x in`, `return`, `break`, `continue`,
 calls, assignments and inner blocks. A name is in scope from the end of its declaration, or a function
 from its name, to the end of the block or player, and may hide any other. Comments are `//` and `/* */`.
+A lone CR doesn't end a `//` comment, so in a file whose lines end that way, one takes the rest of the file.
 The whole grammar is at the top of src/grammar.stet, and examples/harbour.kick is a full team.
 
 ## How it packs
