@@ -206,6 +206,65 @@ test "a source that's too large is refused unparsed, whatever the output holds" 
   })
 }
 
+fn all_files() -> List<(Text, List<u8>?)> {
+  io.list_names(".").map(name => (copy name, read_file_bytes(name)))
+}
+
+// Runs commands one after another. Each comes with its exit code, all that it prints, and a part of
+// its message. One that exits with 1 or 2 has to leave every file as it was.
+fn check_session(steps: [(Str, u8, Str, Str)]) {
+  for (command, exit_code, stdout, error) in steps {
+    before = all_files()
+    outcome = run_command(command)
+    expect outcome.exit_code == exit_code and outcome.stdout == stdout
+    expect outcome.stderr.contains(error)
+    if exit_code is 1 | 2 { expect all_files() == before }
+  }
+}
+
+test "each command in turn, on a source with a byte-order mark and mixed line ends" with scenarios {
+  source = "\u{feff}// Grün-Weiß, cup entry.\r\nconst ball = 2.50;\r\n\r\nfn aim(ball) \{\r\n"
+    + "\tlet aim = ball + wind; /* undeclared */ \n\tsay(\"a \\\"b\\\" // c\", aim);\r\n}"
+  reported = """
+    part       source  packed   share  bits/byte
+    syntax         23       4    5.6%       1.39
+    names          28       9   12.7%       2.57
+    literals       18      13   18.3%       5.78
+    comments       42      26   36.6%       4.95
+    spacing        29      10   14.1%       2.76
+    container       0       9   12.7%          -
+    total         140      71  100.0%       4.06
+
+    Coding by byte frequencies would take 88 bytes.
+    The entry doesn't fit: it's 7 bytes over the limit.
+
+    """
+  generated = """
+    team "United 11";
+
+    // clock.tick is only a guess at a restart.
+    // Keep the safe slot open.
+    let near_speed = 0.2;
+
+    """
+  with_tool(() => {
+    write_file("w.kick", source)
+    write_file("a.kick", "let a = 1;\n")
+    write_file("e.bak", "// My draft.\nlet b = 2;\n")
+    write_file("bad.kick", "team \"Rovers\";\n\t/* Flügel */ let a = 12m;\n")
+    check_session([
+      ("pack w.kick e.kpk", 0, "", ""),
+      ("pack a.kick e.kpk --backup", 2, "", "e.bak"),
+      ("pack e.bak e.kpk --backup --force", 2, "", "input"),
+      ("unpack e.kpk", 0, source[..], ""),
+      ("report e.kpk --limit 64", 3, reported, ""),
+      ("unpack a.kick", 1, "", "isn't"),
+      ("report bad.kick", 1, "", "bad.kick:2:23:"),
+      ("generate --seed 7 --size 100", 0, generated, ""),
+    ])
+  })
+}
+
 test "an evening of slips, one after another" with scenarios {
   work = "// A whole evening's work.\nlet kicks = 0;\n"
   with_tool(() => {
@@ -213,8 +272,7 @@ test "an evening of slips, one after another" with scenarios {
     write_file("b.kick", work)
     write_file("bad.kick", "let a = ;\n")
     write_file("notes.txt", "Bring the boots.\n")
-    names = ["a.kick", "b.kick", "e.kpk", "bad.kick", "notes.txt"]
-    for (command, exit_code, stdout, error) in [
+    check_session([
       ("pack a.kick b.kick", 2, "", "--force"),
       ("pack b.kick e.kpk --max-source 42", 0, "", ""),
       ("unpack e.kpk a.kick", 2, "", "--force"),
@@ -223,13 +281,7 @@ test "an evening of slips, one after another" with scenarios {
       ("pack a.kick b.kick --force", 0, "", ""),
       ("pack a.kick a.kick --force", 2, "", "input"),
       ("pack bad.kick notes.txt", 1, "", "bad.kick:1:9:"),
-    ] {
-      before = names.map(name => read_file_bytes(name))
-      outcome = run_command(command)
-      expect outcome.exit_code == exit_code and outcome.stdout == stdout
-      expect outcome.stderr.contains(error)
-      if exit_code != 0 { expect names.map(name => read_file_bytes(name)) == before }
-    }
+    ])
 
     expect read_file_bytes("b.kick") == archive.pack(rovers).archive
   })
@@ -487,26 +539,21 @@ const previous: List<u8> = [0xfb, 1]
 const earlier: List<u8> = [0xfb, 2]
 
 test "--backup goes back one step, though I pack twice or pack a bad source" with scenarios {
-  fitted = "team \"Rovers\";\non tick() \{ shoot(their_goal.center, 1.0); }\n"
-  over = "// Quentin wants a zigzag before every shot.\n{fitted}"
+  over = "// Quentin wants a zigzag before every shot.\n{rovers}"
   with_tool(() => {
-    write_file("a.kick", fitted)
+    write_file("a.kick", rovers)
     write_file("b.kick", over)
     write_file("bad.kick", "let a = ;\n")
-    for (command, exit_code, stdout, error) in [
+    check_session([
       ("pack a.kick e.kpk --backup --limit 25", 0, "", ""),
       ("unpack e.bak", 2, "", "e.bak"),
       ("pack b.kick e.kpk --backup --limit 25", 3, "", ""),
       ("pack b.kick e.kpk --backup", 0, "", ""),
       ("pack bad.kick e.kpk --backup", 1, "", "bad.kick:1:9:"),
-      ("unpack e.bak", 0, fitted, ""),
+      ("unpack e.bak", 0, rovers, ""),
       ("pack a.kick e.kpk --backup", 0, "", ""),
       ("unpack e.bak", 0, over[..], ""),
-    ] {
-      outcome = run_command(command)
-      expect outcome.exit_code == exit_code and outcome.stdout == stdout
-      expect outcome.stderr.contains(error)
-    }
+    ])
   })
 }
 
@@ -926,5 +973,31 @@ test "the other refusals come before the one for a damaged entry" with scenarios
     // An empty backup has nothing to lose, even if it can't be read.
     io.save("e.bak", [])
     expect run_command("pack team.kick e.kpk --backup").exit_code == 0
+  })
+}
+
+test "of several reasons to refuse a backup, pack gives the first in a fixed order" with scenarios {
+  with_tool(() => {
+    write_file("empty.kick", "")
+    write_file("e.kpk", "notes")
+    file_details.chmod("e.kpk", 0o200)
+    io.make_folders("e.bak")
+    expect run_command("pack empty.kick e.kpk --backup").stderr.contains("the source is empty")
+
+    // Each step mends what the last one was refused for.
+    command = "pack team.kick e.kpk --backup"
+    expect run_command(command).stderr == "kickpack: \"e.kpk\": access is denied\n"
+    file_details.chmod("e.kpk", 0o600)
+    expect run_command(command).stderr.contains("e.bak isn't an ordinary file")
+    io.remove("e.bak")
+    write_file("e.bak", "notes")
+    expect run_command(command).stderr.contains("e.kpk isn't an archive")
+    write_file("e.kpk", [0xfb])
+    expect run_command(command).stderr.contains("e.bak isn't an archive")
+    write_file("e.bak", archive.pack(rovers).archive)
+    file_details.chmod("e.bak", 0o400)
+    expect run_command(command) == damage_refusal
+    write_file("e.kpk", archive.pack("").archive)
+    expect run_command(command).stderr == "kickpack: \"e.bak\": access is denied\n"
   })
 }
