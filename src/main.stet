@@ -6,6 +6,7 @@ import io
 import system { Setting }
 import ./archive { Entry }
 import ./codec
+import ./command_line { BackupFlag, Bound, Command, Contest, ForceFlag, Listing }
 import ./container
 import ./costs
 import ./generator
@@ -15,9 +16,9 @@ import ./syntax_error { SyntaxError }
 
 // All that `pack` saves is the archive of its input, in the file that was named for that, and with
 // the options that were given. The claims on `save_entry` say what it may replace.
-claim before save_entry(input, output, entry, saving, keeping) {
-  any cli.read<Command>(_, _, _, _, _) returned :pack(from, to, _, forcing, backing_up, _) {
-    (input, output, saving, keeping) == (from, to, forcing, backing_up)
+claim before save_entry(input, output, entry, forcing, backing_up) {
+  any cli.read<Command>(_, _, _, _, _) returned :pack(from, to, _, force, backup, _) {
+    (input, output, forcing, backing_up) == (from, to, force, backup)
       and spares(input, output)
       and was_read(input, entry.source)
       and is_archive_of(input, entry.archive)
@@ -33,9 +34,9 @@ claim before write_source(destination, bytes) {
 
 // Unless it's forced to, `unpack` never changes what a file holds.
 claim before write_source(destination, bytes) {
-  any cli.read<Command>(_, _, _, _, _) returned :unpack(_, _, saving, _) {
+  any cli.read<Command>(_, _, _, _, _) returned :unpack(_, _, forcing, _) {
     if destination is some(output) {
-      saving.force or has_nothing_to_lose(Output(output)) or every contents: List<u8> {
+      forcing.force or has_nothing_to_lose(Output(output)) or every contents: List<u8> {
         if io.holds(output.path().display(), contents) { contents.is_empty() or contents == bytes }
       }
     }
@@ -169,57 +170,14 @@ spec fn has_refused_input() -> Bool {
 
 // `unpack` keeps an output only without `--force`, and only once the archive has been accepted.
 spec fn has_kept_output() -> Bool {
-  any cli.read<Command>(_, _, _, _, _) returned :unpack(_, _, saving, _) {
-    not saving.force and archive.unpack returned _ and check_changes_nothing failed _
+  any cli.read<Command>(_, _, _, _, _) returned :unpack(_, _, forcing, _) {
+    not forcing.force and archive.unpack returned _ and check_changes_nothing failed _
   }
 }
 
 spec fn code_for(archive_size: Int, contest: Contest) -> u8 {
   if contest.limit is some(limit) and archive_size > limit { 3 } else { 0 }
 }
-
-// Packs programs in Kick, the robot-football language, and keeps every comment.
-type Command =
-  // pack a source, and report on it
-  | pack(source: cli.File, archive: cli.File, Contest, Saving, Keeping, Bound)
-  | unpack(archive: cli.File, source: cli.File?, Saving, Bound)  // restore a source, or print it
-  | report(file: cli.File, Contest, Bound)  // say where the bytes of a source or an archive go
-  | costs(source: cli.File, Listing, Contest, Bound)  // say what cutting each item would save
-  | generate(Generate)  // print a made-up team
-
-data Contest {
-  limit: Size?,  // the largest archive that the contest accepts
-}
-
-data Saving {
-  force: Bool,  // replace the output, whatever it holds
-}
-
-data Keeping {
-  backup: Bool,  // keep what ARCHIVE held, in a .bak file beside it
-}
-
-data Bound {
-  max_source: Size = 20_000_000,  // the largest source to accept
-}
-
-data Listing {
-  top: Size = 20,     // list at most this many items
-  only: costs.Kind?,  // list only these items
-}
-
-data Generate {
-  seed: u64 = 1,        // which team to make
-  size: Size = 10_000,  // make at least this many bytes
-}
-
-Command is cli.Cli
-Contest is cli.Cli { limit as "--limit BYTES" }
-Saving is cli.Cli
-Keeping is cli.Cli
-Bound is cli.Cli { max_source as "--max-source BYTES" }
-Listing is cli.Cli { top as "--top N", only as "--only KIND" }
-Generate is cli.Cli { size as "--size BYTES" }
 
 table Exit   | code: u8 {
   done       | 0
@@ -501,7 +459,13 @@ fn save_archive(output: Path, bytes: [u8], backup: Path?) {
   })
 }
 
-fn save_entry(input: cli.File, output: cli.File, entry: Entry, saving: Saving, keeping: Keeping) {
+fn save_entry(
+  input: cli.File,
+  output: cli.File,
+  entry: Entry,
+  forcing: ForceFlag,
+  backing_up: BackupFlag,
+) {
   claim before save_archive(path, bytes, _) { path == output.path() and bytes == entry.archive }
   claim save_archive.calls.size <= 1
   claim if succeeds { save_archive returned _ }
@@ -509,32 +473,32 @@ fn save_entry(input: cli.File, output: cli.File, entry: Entry, saving: Saving, k
   // It fails only for trouble with a file, or to keep one that `--force` would replace.
   claim if fails {
     save_archive failed _
-      or (keeping.backup
+      or (backing_up.backup
         and (take_turn failed _
           or would_lose failed _
           or check_backup_fit failed _
           or look_at failed _))
-      or (not saving.force and (check_wipes_nothing failed _ or check_replaces_archive failed _))
-      or (keeping.backup and not saving.force and check_keeps_sound_backup failed _)
+      or (not forcing.force and (check_wipes_nothing failed _ or check_replaces_archive failed _))
+      or (backing_up.backup and not forcing.force and check_keeps_sound_backup failed _)
   }
 
   // Unless it's forced to, `pack` replaces nothing but an archive.
-  claim before save_archive(_, _, _) { saving.force or loses_only_an_archive(Output(output)) }
+  claim before save_archive(_, _, _) { forcing.force or loses_only_an_archive(Output(output)) }
 
   // Nor does a source of no bytes change what a file holds.
   claim before save_archive(_, bytes, _) {
-    saving.force or not entry.source.is_empty() or loses_nothing(output, bytes)
+    forcing.force or not entry.source.is_empty() or loses_nothing(output, bytes)
   }
 
   // With `--backup`, a file is saved over only with a copy, unless that loses nothing.
   claim before save_archive(_, bytes, backup) {
-    not keeping.backup or backup is not none or loses_nothing(output, bytes)
+    not backing_up.backup or backup is not none or loses_nothing(output, bytes)
   }
 
   // Only `--backup` copies anything, and never onto the input.
   claim before save_archive(_, _, backup) {
     if backup is some(to) {
-      keeping.backup
+      backing_up.backup
         and to == backup_of(output).path
         and io.is_same_file(input.path(), to) returned false
     }
@@ -558,31 +522,31 @@ fn save_entry(input: cli.File, output: cli.File, entry: Entry, saving: Saving, k
 
   // Unless it's forced to, a backup replaces nothing but an archive either.
   claim before save_archive(_, _, backup) {
-    backup is none or saving.force or loses_only_an_archive(backup_of(output))
+    backup is none or forcing.force or loses_only_an_archive(backup_of(output))
   }
 
   // Nor does a damaged archive replace a sound one.
   claim before save_archive(from, _, backup) {
-    if backup is some(to) and not saving.force {
+    if backup is some(to) and not forcing.force {
       (any io.stat(path) returned found { path == to and holds_nothing(found) })
         or spoils_nothing(from, to)
     }
   }
 
   // Only `--backup` takes a lock.
-  claim before io.Folder.lock(_) { keeping.backup }
+  claim before io.Folder.lock(_) { backing_up.backup }
 
   backup = backup_of(output)
-  _turn = if keeping.backup { take_turn([output.path(), backup.path]) } else { [] }
-  if not saving.force and entry.source.is_empty() {
+  _turn = if backing_up.backup { take_turn([output.path(), backup.path]) } else { [] }
+  if not forcing.force and entry.source.is_empty() {
     check_wipes_nothing(Output(output), entry.archive)
   }
 
-  needs_backup = keeping.backup and would_lose(Output(output), entry.archive)
+  needs_backup = backing_up.backup and would_lose(Output(output), entry.archive)
   if needs_backup { check_backup_fit(input.path(), output.path(), backup) }
-  seen_output = if keeping.backup { look_at(Output(output)) } else { none }
+  seen_output = if backing_up.backup { look_at(Output(output)) } else { none }
   seen_backup = if needs_backup { look_at(backup) } else { none }
-  if not saving.force {
+  if not forcing.force {
     check_replaces_archive(Output(output))
     if seen_backup is some(earlier) {
       check_replaces_archive(backup)
@@ -661,18 +625,18 @@ fn run(command: Command) -> Exit {
   }
 
   match command {
-    :pack(input, output, contest, saving, keeping, bound) => {
+    :pack(input, output, contest, forcing, backing_up, bound) => {
       check_apart(input, output)
       entry = packed(input, read_source(input, bound))
-      save_entry(input, output, entry, saving, keeping)
+      save_entry(input, output, entry, forcing, backing_up)
       (text, exit) = judge(entry, contest)
       io.print_error(text)  // The archive may be going to standard output.
       exit
     }
-    :unpack(input, output, saving, bound) => {
+    :unpack(input, output, forcing, bound) => {
       check_apart(input, output)
       entry = unpacked(input, io.read(input.path()), bound)
-      if not saving.force and output is some(file) { check_changes_nothing(file, entry.source) }
+      if not forcing.force and output is some(file) { check_changes_nothing(file, entry.source) }
       write_source(output, entry.source)
       :done
     }
