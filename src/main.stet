@@ -188,22 +188,18 @@ table Exit   | code: u8 {
 
 // A source or an archive that's turned away, with the message for the user.
 data Refusal { message: Text }
-data OutputIsInput {}
 
-// An output that only `--force` would replace, and why.
-data OutputKept { reason: Text }
+// Why an output or a backup can't be written, as the whole line to show the user.
+data CannotWrite { message: LogLine }
 
-// An output that's damaged, so that only `--force` would copy it over its sound backup.
-data OutputDamaged { name: Text, backup: Text }
-
-// A backup that can't be made even with `--force`, and why.
-data BackupUnfit { name: Text, reason: Text }
-
-// A save that failed so late that it may have replaced these files.
-data FailedLate { error: io.Error, names: List<Text> }
+fn needs_force(reason: Str) -> CannotWrite {
+  CannotWrite { message: "kickpack: {system.unquoted_line(reason)}; give --force to replace it" }
+}
 
 fn check_apart(input: cli.File, output: cli.File?) {
-  if output is some(file) and io.is_same_file(input.path(), file.path()) { fail OutputIsInput {} }
+  if output is some(file) and io.is_same_file(input.path(), file.path()) {
+    fail CannotWrite { message: "kickpack: the output would replace the input" }
+  }
 }
 
 fn over_bound(file: cli.File, bound: Bound) -> Refusal {
@@ -314,32 +310,28 @@ fn would_lose(output: Output, bytes: [u8]) -> Bool {
   not at_risk.is_empty() and at_risk != bytes
 }
 
-fn unchecked(error: io.Error) -> OutputKept {
-  OutputKept { reason: "{error.unquoted()}, so it can't be checked" }
-}
+fn unchecked(error: io.Error) -> Text { "{error.unquoted()}, so it can't be checked" }
 
 fn check_replaces_archive(output: Output) {
-  at_risk = bytes_at_risk(output, 1) catch error { fail unchecked(error) }
-  if not container.could_be_archive(at_risk) {
-    fail OutputKept { reason: "{output.name} isn't an archive" }
-  }
+  at_risk = bytes_at_risk(output, 1) catch error { fail needs_force(unchecked(error)) }
+  if not container.could_be_archive(at_risk) { fail needs_force("{output.name} isn't an archive") }
 }
 
 fn check_changes_nothing(output: cli.File, source: [u8]) {
-  differs = would_lose(Output(output), source) catch error { fail unchecked(error) }
+  differs = would_lose(Output(output), source) catch error { fail needs_force(unchecked(error)) }
   if differs {
-    fail OutputKept { reason: "{output.text()} differs from the source in the archive" }
+    fail needs_force("{output.text()} differs from the source in the archive")
   }
 }
 
 // An empty source parses, but it's also what a pipe gives when it fails.
 fn check_wipes_nothing(output: Output, empty_archive: [u8]) {
   wipes = would_lose(output, empty_archive) catch error {
-    fail OutputKept { reason: "the source is empty, and {unchecked(error).reason}" }
+    fail needs_force("the source is empty, and {unchecked(error)}")
   }
 
   if wipes {
-    fail OutputKept { reason: "the source is empty, but {output.name} isn't" }
+    fail needs_force("the source is empty, but {output.name} isn't")
   }
 }
 
@@ -360,18 +352,21 @@ fn backup_of(output: cli.File) -> Output {
 
 fn is_link(path: Path) -> Bool { io.stat_no_follow(path) is some(stat) and stat.kind == :link }
 
+// A backup that can't be made even with `--force`.
+fn unfit(backup: Output, reason: Str) -> CannotWrite {
+  CannotWrite { message: system.unquoted_line("kickpack: the backup {backup.name} {reason}") }
+}
+
 fn check_backup_fit(input: Path, output: Path, backup: Output) {
-  if io.is_same_file(input, backup.path) {
-    fail BackupUnfit { name: backup.name, reason: "would replace the input" }
-  }
+  if io.is_same_file(input, backup.path) { fail unfit(backup, "would replace the input") }
 
   if io.stat(backup.path) is some(stat) and stat.kind != :file {
-    fail BackupUnfit { name: backup.name, reason: "isn't an ordinary file" }
+    fail unfit(backup, "isn't an ordinary file")
   }
 
   // A save follows a symbolic link, but it parts two hard links.
   if io.is_same_file(output, backup.path) and (is_link(output) or is_link(backup.path)) {
-    fail BackupUnfit { name: backup.name, reason: "is the same file as the archive" }
+    fail unfit(backup, "is the same file as the archive")
   }
 }
 
@@ -428,7 +423,9 @@ fn check_keeps_sound_backup(output: Output, backup: Seen) {
   // An empty file isn't opened, since it may be replaced even if it can't be read.
   has_backup = backup.stat is some(stat) and stat.size != 0
   if has_backup and not holds_sound_archive(output.path) and holds_sound_archive(backup.file.path) {
-    fail OutputDamaged { name: output.name, backup: backup.file.name }
+    problem = "{output.name} is damaged, but its backup {backup.file.name} is sound"
+    advice = "pack without --backup to keep that backup, or give --force to replace it"
+    fail CannotWrite { message: system.unquoted_line("kickpack: {problem}; {advice}") }
   }
 }
 
@@ -561,7 +558,8 @@ fn save_entry(
     })
 
     if names.is_empty() { fail error }
-    fail FailedLate { error, names }
+    listed = system.unquoted_line(names.join(" and "))
+    fail CannotWrite { message: "kickpack: {error}; {listed} may already have been replaced" }
   }
 }
 
@@ -704,27 +702,7 @@ fn main() -> u8 {
   exit = run(command) catch failure {
     return match failure {
       Refusal(refusal) => io.report(Exit.refused.code, system.unquoted_line(refusal.message))
-      OutputIsInput(_) =>
-        io.report(Exit.cannot_run.code, "kickpack: the output would replace the input")
-      OutputKept(kept) => io.report(
-        Exit.cannot_run.code,
-        "kickpack: {system.unquoted_line(kept.reason)}; give --force to replace it",
-      )
-      OutputDamaged(damaged) => io.report(
-        Exit.cannot_run.code,
-        system.unquoted_line(
-          "kickpack: {damaged.name} is damaged, but its backup {damaged.backup} is sound; "
-            + "pack without --backup to keep that backup, or give --force to replace it"
-        ),
-      )
-      BackupUnfit(unfit) => io.report(
-        Exit.cannot_run.code,
-        system.unquoted_line("kickpack: the backup {unfit.name} {unfit.reason}"),
-      )
-      FailedLate(late) => io.report(
-        Exit.cannot_run.code,
-        "kickpack: {late.error}; {system.unquoted_line(late.names.join(" and "))} may already have been replaced",
-      )
+      CannotWrite(trouble) => io.report(Exit.cannot_run.code, trouble.message)
       io.Error(error) => io.report(Exit.cannot_run.code, "kickpack: {error}")
     }
   }
