@@ -1,4 +1,4 @@
-// The kickpack command. This is the only module that reads or writes anything.
+// The kickpack command. It runs what the command line asks for, and chooses the exit code.
 import cli
 import file_changes { Writer }
 import file_details
@@ -6,13 +6,13 @@ import io
 import system { Setting }
 import ./archive { Entry }
 import ./codec
-import ./command_line { BackupFlag, Bound, Command, Contest, ForceFlag, Listing }
+import ./command_line { BackupFlag, Command, Contest, ForceFlag }
 import ./container
 import ./costs
 import ./generator
+import ./inputs { Refusal }
 import ./parser
 import ./report
-import ./syntax_error { SyntaxError }
 
 // All that `pack` saves is the archive of its input, in the file that was named for that, and with
 // the options that were given. The claims on `save_entry` say what it may replace.
@@ -141,7 +141,9 @@ spec fn is_allowed(source_size: Int) -> Bool {
 
 spec fn was_read(input: cli.File, bytes: [u8]) -> Bool {
   (any io.read(path, _) returned contents { path == input.path() and contents == bytes })
-    or any read_source_or_archive(file, _) returned contents { file == input and contents == bytes }
+    or any inputs.read_source_or_archive(file, _) returned contents {
+      file == input and contents == bytes
+    }
 }
 
 spec fn is_archive_of(input: cli.File, bytes: [u8]) -> Bool {
@@ -155,14 +157,14 @@ spec fn is_source_in(input: cli.File, bytes: [u8]) -> Bool {
 spec fn has_io_failed() -> Bool {
   io.is_same_file failed _
     or io.read failed _
-    or read_source_or_archive failed io.Error
+    or inputs.read_source_or_archive failed io.Error
     or write_source failed _
     or io.write_stdout failed _
 }
 
 spec fn has_refused_input() -> Bool {
-  read_source failed Refusal
-    or read_source_or_archive failed Refusal
+  inputs.read_source failed Refusal
+    or inputs.read_source_or_archive failed Refusal
     or archive.pack failed _
     or archive.unpack failed _
     or costs.survey failed _
@@ -186,9 +188,6 @@ table Exit   | code: u8 {
   too_large  | 3
 }
 
-// A source or an archive that's turned away, with the message for the user.
-data Refusal { message: Text }
-
 // Why an output or a backup can't be written, as the whole line to show the user.
 data CannotWrite { message: LogLine }
 
@@ -199,83 +198,6 @@ fn needs_force(reason: Str) -> CannotWrite {
 fn check_apart(input: cli.File, output: cli.File?) {
   if output is some(file) and io.is_same_file(input.path(), file.path()) {
     fail CannotWrite { message: "kickpack: the output would replace the input" }
-  }
-}
-
-fn over_bound(file: cli.File, bound: Bound) -> Refusal {
-  size = report.in_bytes(bound.max_source)
-  Refusal {
-    message: "{file.text()}: the source is larger than {size}; raise --max-source to allow it",
-  }
-}
-
-fn unparsable(file: cli.File, error: SyntaxError) -> Refusal {
-  Refusal { message: "{file.text()}:{error.message()}" }
-}
-
-// Stops reading at the bound, so that a huge or endless source costs no more than that.
-fn read_source(input: cli.File, bound: Bound) -> List<u8> {
-  claim if succeeds { result.size <= bound.max_source }
-
-  io.read(input.path(), bound.max_source) catch io.Error { reason: :too_large, .. } {
-    fail over_bound(input, bound)
-  }
-}
-
-// Only a source is bounded. The file may be a pipe, so this can't look first and then read it
-// again.
-fn read_source_or_archive(input: cli.File, bound: Bound) -> List<u8> {
-  claim if succeeds {
-    result.size <= bound.max_source or container.could_be_archive(result)
-  }
-
-  claim never uses files except [files.read]
-  claim every contents: List<u8> {
-    if io.holds(input.path().display(), contents) {
-      is_over = contents.size > bound.max_source and not container.could_be_archive(contents)
-      fails io.Error or if is_over { fails Refusal } else { succeeds and result == contents }
-    }
-  }
-
-  var reader = io.reader(input.path()), bytes = List<u8>()
-  while reader.fill(1) > 0 {
-    invariant reader.name == input.path().display() and reader.end == system.no_limit
-    invariant bytes.size <= bound.max_source or container.could_be_archive(bytes)
-    invariant reader.position() == bytes.size
-    invariant every contents: List<u8> {
-      if io.holds(input.path().display(), contents) { bytes.is_prefix_of(contents) }
-    }
-
-    bytes.extend(reader.buffered())
-    reader.skip(reader.buffered().size)
-    if bytes.size > bound.max_source and not container.could_be_archive(bytes) {
-      fail over_bound(input, bound)
-    }
-  }
-
-  bytes
-}
-
-fn packed(file: cli.File, source: [u8]) -> Entry {
-  claim if fails refusal {
-    any archive.pack(_) failed error {
-      refusal.message.starts_with("{file.text()}:{error.line}:{error.column}: ")
-    }
-  }
-
-  archive.pack(source) catch error { fail unparsable(file, error) }
-}
-
-fn surveyed(file: cli.File, source: [u8], listing: Listing) -> costs.Survey {
-  costs.survey(source, listing.only, listing.top) catch error { fail unparsable(file, error) }
-}
-
-fn unpacked(file: cli.File, bytes: [u8], bound: Bound) -> Entry {
-  archive.unpack(bytes, bound.max_source) catch failure {
-    fail match failure {
-      container.Damage(damage) => Refusal { message: "{file.text()}: {damage.message}" }
-      archive.TooLarge(_) => over_bound(file, bound)
-    }
   }
 }
 
@@ -619,13 +541,15 @@ fn run(command: Command) -> Exit {
   // No command that takes an archive accepts one that's cut short.
   claim if succeeds and command is not :pack(_, _, _, _, _, _) | :costs(_, _, _, _) {
     (every io.read(_, _) returned bytes { not container.is_cut_short(bytes) })
-      and every read_source_or_archive(_, _) returned bytes { not container.is_cut_short(bytes) }
+      and every inputs.read_source_or_archive(_, _) returned bytes {
+        not container.is_cut_short(bytes)
+      }
   }
 
   match command {
     :pack(input, output, contest, forcing, backing_up, bound) => {
       check_apart(input, output)
-      entry = packed(input, read_source(input, bound))
+      entry = inputs.packed(input, inputs.read_source(input, bound))
       save_entry(input, output, entry, forcing, backing_up)
       (text, exit) = judge(entry, contest)
       io.print_error(text)  // The archive may be going to standard output.
@@ -633,17 +557,17 @@ fn run(command: Command) -> Exit {
     }
     :unpack(input, output, forcing, bound) => {
       check_apart(input, output)
-      entry = unpacked(input, io.read(input.path()), bound)
+      entry = inputs.unpacked(input, io.read(input.path()), bound)
       if not forcing.force and output is some(file) { check_changes_nothing(file, entry.source) }
       write_source(output, entry.source)
       :done
     }
     :report(input, contest, bound) => {
-      bytes = read_source_or_archive(input, bound)
+      bytes = inputs.read_source_or_archive(input, bound)
       entry = if container.could_be_archive(bytes) {
-        unpacked(input, bytes, bound)
+        inputs.unpacked(input, bytes, bound)
       } else {
-        packed(input, bytes)
+        inputs.packed(input, bytes)
       }
 
       (text, exit) = judge(entry, contest)
@@ -651,8 +575,8 @@ fn run(command: Command) -> Exit {
       exit
     }
     :costs(input, listing, contest, bound) => {
-      source = read_source(input, bound)
-      survey = surveyed(input, source, listing)
+      source = inputs.read_source(input, bound)
+      survey = inputs.surveyed(input, source, listing)
       io.write_stdout(survey.text(system.raw_name_bytes(input.text()), source, contest.limit))
       exit_for(report.verdict(survey.size_now, contest.limit))
     }
