@@ -3,14 +3,16 @@ import cli
 import file_changes { Writer }
 import file_details
 import io
-import system { Setting }
+import system
 import ./archive { Entry }
+import ./backups { backup_of, spoils_nothing, was_no_link }
 import ./codec
 import ./command_line { BackupFlag, Command, Contest, ForceFlag }
 import ./container
 import ./costs
 import ./generator
 import ./inputs { Refusal }
+import ./locking
 import ./outputs {
   CannotWrite, Output, holds_other_than, loses_nothing, loses_only_an_archive, once_held_nothing,
 }
@@ -91,21 +93,6 @@ spec fn spares(input: cli.File, output: Output) -> Bool {
   io.is_same_file(input.path(), output.path) returned false
 }
 
-// Whether a copy wouldn't put a damaged archive in place of a sound one.
-spec fn spoils_nothing(from: Output, to: Output) -> Bool {
-  every copied: List<u8>, replaced: List<u8> {
-    if io.holds(from.path.display(), copied) and io.holds(to.path.display(), replaced) {
-      container.is_refused(replaced) or not container.is_refused(copied)
-    }
-  }
-}
-
-spec fn was_no_link(file: Output) -> Bool {
-  any io.stat_no_follow(path) returned found {
-    path == file.path and if found is some(stat) { stat.kind != :link }
-  }
-}
-
 spec fn is_allowed(source_size: Int) -> Bool {
   any cli.read<Command>(_, _, _, _, _) returned command {
     match command {
@@ -165,72 +152,6 @@ table Exit   | code: u8 {
   too_large  | 3
 }
 
-fn backup_name(name: Setting) -> Setting {
-  if not name.ends_with(".kpk") { return "{name}.bak" }
-
-  // `with_extension` won't do, since it finds no extension in a file that's named just `.kpk`.
-  parts = name.split_settings(".kpk")
-  var stem = parts[0]
-  for part in parts[1..parts.size - 1] { stem = "{stem}.kpk{part}" }
-  "{stem}.bak"
-}
-
-fn backup_of(output: Output) -> Output {
-  name = backup_name(output.name)
-  Output { name, path: "{name}" }
-}
-
-fn is_link(file: Output) -> Bool {
-  io.stat_no_follow(file.path) is some(stat) and stat.kind == :link
-}
-
-// A backup that can't be made even with `--force`.
-fn unfit(backup: Output, reason: Str) -> CannotWrite {
-  CannotWrite { message: system.unquoted_line("kickpack: the backup {backup.name} {reason}") }
-}
-
-fn check_backup_fit(input: cli.File, output: Output, backup: Output) {
-  if io.is_same_file(input.path(), backup.path) { fail unfit(backup, "would replace the input") }
-
-  if io.stat(backup.path) is some(stat) and stat.kind != :file {
-    fail unfit(backup, "isn't an ordinary file")
-  }
-
-  // A save follows a symbolic link, but it parts two hard links.
-  if io.is_same_file(output.path, backup.path) and (is_link(output) or is_link(backup)) {
-    fail unfit(backup, "is the same file as the archive")
-  }
-}
-
-// Calls `f` with the folder that `file` is really in, though it needn't exist. A folder that
-// can't be locked is used without, and if it can't be used at all, a later step names the file.
-fn with_folder_to_lock<T: Owned>(file: Output, f: fn(io.Folder) -> T fails io.Error) -> T? {
-  file_details.with_parent(
-    file_details.resolve_link(file.path),
-    (folder, _) => f(folder),
-  ) catch io.Error {
-    reason: :missing | :not_folder | :invalid | :denied | :read_only | :unsupported,
-    ..,
-  } {
-    return none
-  }
-}
-
-// Waits for any other `pack --backup` that could replace one of these files between our look and
-// our save. A save makes a new file, so it's their folders that are locked. Every run takes those
-// in the same order, and each just once, whatever it's called, or it could wait forever.
-fn take_turn(files: [Output]) -> List<io.Lock> {
-  var by_folder = Map<(Int, Int), Output>()
-  for file in files {
-    folder = with_folder_to_lock(file, it => file_details.metadata_of(it)) else continue
-    by_folder[(folder.device, folder.inode)] = file
-  }
-
-  by_folder.entry_list()
-    .sorted_by(it => it.key)
-    .filter_map(it => with_folder_to_lock(it.value, folder => folder.lock()))
-}
-
 // A file as it was before a save.
 data Seen { file: Output, stat: io.Stat? }
 
@@ -239,28 +160,6 @@ fn look_at(file: Output) -> Seen { Seen { file, stat: io.stat(file.path) } }
 fn Seen.may_be_replaced(self) -> Bool {
   now = io.stat(@file.path) catch _ { return true }
   now != @stat and now?.kind == :file
-}
-
-fn holds_sound_archive(file: Output) -> Bool {
-  claim every contents: List<u8> {
-    if succeeds and io.holds(file.path.display(), contents) {
-      result != container.is_refused(contents)
-    }
-  }
-
-  bytes = io.open(file.path).read_all()
-  _ = container.open(bytes) catch _ { return false }
-  true
-}
-
-fn check_keeps_sound_backup(output: Output, backup: Seen) {
-  // An empty file isn't opened, since it may be replaced even if it can't be read.
-  has_backup = backup.stat is some(stat) and stat.size != 0
-  if has_backup and not holds_sound_archive(output) and holds_sound_archive(backup.file) {
-    problem = "{output.name} is damaged, but its backup {backup.file.name} is sound"
-    advice = "pack without --backup to keep that backup, or give --force to replace it"
-    fail CannotWrite { message: system.unquoted_line("kickpack: {problem}; {advice}") }
-  }
 }
 
 // Saves `bytes` in `output`, and what that held in `backup`. Both are written in full before either
@@ -305,13 +204,13 @@ fn save_entry(
   claim if fails {
     save_archive failed _
       or (backing_up.backup
-        and (take_turn failed _
+        and (locking.take_turn failed _
           or Output.would_lose failed _
-          or check_backup_fit failed _
+          or backups.check_fit failed _
           or look_at failed _))
       or (not forcing.force
         and (Output.check_loses_nothing failed _ or Output.check_loses_only_an_archive failed _))
-      or (backing_up.backup and not forcing.force and check_keeps_sound_backup failed _)
+      or (backing_up.backup and not forcing.force and backups.check_replaceable failed _)
   }
 
   // Unless it's forced to, `pack` replaces nothing but an archive.
@@ -372,21 +271,18 @@ fn save_entry(
   claim before io.Folder.lock(_) { backing_up.backup }
 
   backup = backup_of(output)
-  _turn = if backing_up.backup { take_turn([output, backup]) } else { [] }
+  _turn = if backing_up.backup { locking.take_turn([output, backup]) } else { [] }
   if not forcing.force and entry.source.is_empty() {
     output.check_loses_nothing(entry.archive, :archive_of_empty_source)
   }
 
   needs_backup = backing_up.backup and output.would_lose(entry.archive)
-  if needs_backup { check_backup_fit(input, output, backup) }
+  if needs_backup { backups.check_fit(input, output, backup) }
   seen_output = if backing_up.backup { look_at(output) } else { none }
   seen_backup = if needs_backup { look_at(backup) } else { none }
   if not forcing.force {
     output.check_loses_only_an_archive()
-    if seen_backup is some(earlier) {
-      backup.check_loses_only_an_archive()
-      check_keeps_sound_backup(output, earlier)
-    }
+    if needs_backup { backups.check_replaceable(output, backup) }
   }
 
   copy_to = if needs_backup { backup } else { none }
