@@ -5,23 +5,20 @@ import file_details
 import io
 import system
 import ./archive { Entry }
-import ./backups { backup_of, spoils_nothing, was_no_link }
 import ./codec
-import ./command_line { BackupFlag, Command, Contest, ForceFlag }
+import ./command_line { Command, Contest }
 import ./container
 import ./costs
 import ./generator
 import ./inputs { Refusal }
-import ./locking
-import ./outputs {
-  CannotWrite, Output, holds_other_than, loses_nothing, loses_only_an_archive, once_held_nothing,
-}
+import ./outputs { CannotWrite, Output, loses_nothing }
 import ./parser
 import ./report
+import ./saving
 
 // All that `pack` saves is the archive of its input, in the file that was named for that, and with
 // the options that were given. The claims on `save_entry` say what it may replace.
-claim before save_entry(input, output, entry, forcing, backing_up) {
+claim before saving.save_entry(input, output, entry, forcing, backing_up) {
   any cli.read<Command>(_, _, _, _, _) returned :pack(from, to, _, force, backup, _) {
     (input, forcing, backing_up) == (from, force, backup)
       and stands_for(output, to)
@@ -58,11 +55,11 @@ claim before outputs.write_source(_, source) { is_allowed(source.size) }
 // Nothing is written in any other way, or for a source or an archive that's refused.
 claim before io.save_or_print(_, _) { archive.unpack returned _ }
 claim never uses io.save_or_print except [outputs.write_source]
-claim never uses save_archive except [save_entry]
-claim never uses io.save except [save_archive]
-claim never uses io.copy_file except [save_archive]
-claim never uses file_changes.save_by_writer except [save_archive]
-claim never uses io.Folder.lock except [save_entry]
+claim never uses saving.save_archive except [saving.save_entry]
+claim never uses io.save except [saving.save_archive]
+claim never uses io.copy_file except [saving.save_archive]
+claim never uses file_changes.save_by_writer except [saving.save_archive]
+claim never uses io.Folder.lock except [saving.save_entry]
 
 claim never uses files except [
   io.read,
@@ -152,151 +149,6 @@ table Exit   | code: u8 {
   too_large  | 3
 }
 
-// A file as it was before a save.
-data Seen { file: Output, stat: io.Stat? }
-
-fn look_at(file: Output) -> Seen { Seen { file, stat: io.stat(file.path) } }
-
-fn Seen.may_be_replaced(self) -> Bool {
-  now = io.stat(@file.path) catch _ { return true }
-  now != @stat and now?.kind == :file
-}
-
-// Saves `bytes` in `output`, and what that held in `backup`. Both are written in full before either
-// replaces anything, so that's when a lack of room or of rights shows.
-fn save_archive(output: Output, bytes: [u8], backup: Output?) {
-  claim before io.save(path, saved) { path == output.path and saved == bytes and backup is none }
-  claim before file_changes.save_by_writer(path, _, _) { path == output.path }
-  claim before Writer.add(_, added) { added == bytes and Writer.add never called }
-  claim before Writer.sync(_) { Writer.add returned _ }
-  claim before io.copy_file(from, to) {
-    from == output.path
-      and to == backup?.path
-      and Writer.sync returned _
-      and not file_changes.save_by_writer returned _
-  }
-
-  claim if succeeds { io.save returned _ or file_changes.save_by_writer returned _ }
-
-  kept = backup else return io.save(output.path, bytes)
-  file_changes.save_by_writer(output.path, draft => {
-    // The draft replaces `output` only if this succeeds.
-    claim if succeeds { Writer.add returned _ and io.copy_file returned _ }
-
-    draft.add(bytes)
-    draft.sync()
-    io.copy_file(output.path, kept.path)
-  })
-}
-
-fn save_entry(
-  input: cli.File,
-  output: Output,
-  entry: Entry,
-  forcing: ForceFlag,
-  backing_up: BackupFlag,
-) {
-  claim before save_archive(to, bytes, _) { to.path == output.path and bytes == entry.archive }
-  claim save_archive.calls.size <= 1
-  claim if succeeds { save_archive returned _ }
-
-  // It fails only for trouble with a file, or to keep one that `--force` would replace.
-  claim if fails {
-    save_archive failed _
-      or (backing_up.backup
-        and (locking.take_turn failed _
-          or Output.would_lose failed _
-          or backups.check_fit failed _
-          or look_at failed _))
-      or (not forcing.force
-        and (Output.check_loses_nothing failed _ or Output.check_loses_only_an_archive failed _))
-      or (backing_up.backup and not forcing.force and backups.check_replaceable failed _)
-  }
-
-  // Unless it's forced to, `pack` replaces nothing but an archive.
-  claim before save_archive(_, _, _) { forcing.force or loses_only_an_archive(output) }
-
-  // Nor does a source of no bytes change what a file holds.
-  claim before save_archive(_, bytes, _) {
-    forcing.force
-      or not entry.source.is_empty()
-      or once_held_nothing(output)
-      or loses_nothing(output, bytes)
-  }
-
-  // With `--backup`, a file is saved over only with a copy, unless that loses nothing.
-  claim before save_archive(_, bytes, backup) {
-    not backing_up.backup
-      or backup is not none
-      or once_held_nothing(output)
-      or loses_nothing(output, bytes)
-  }
-
-  // Only `--backup` copies anything, and never onto the input.
-  claim before save_archive(_, _, backup) {
-    if backup is some(to) {
-      backing_up.backup
-        and to.path == backup_of(output).path
-        and io.is_same_file(input.path(), to.path) returned false
-    }
-  }
-
-  // The copy isn't lost in a device, or to the save that follows it.
-  claim before save_archive(from, _, backup) {
-    if backup is some(to) {
-      (any io.stat(path) returned found {
-        path == to.path and if found is some(stat) { stat.kind == :file }
-      })
-        and (io.is_same_file(from.path, to.path) returned false
-          or (was_no_link(from) and was_no_link(to)))
-    }
-  }
-
-  // The earlier backup is never lost to an empty file, or to a copy of the new entry.
-  claim before save_archive(from, bytes, backup) { backup is none or holds_other_than(from, bytes) }
-
-  // Unless it's forced to, a backup replaces nothing but an archive either.
-  claim before save_archive(_, _, backup) {
-    backup is none or forcing.force or loses_only_an_archive(backup_of(output))
-  }
-
-  // Nor does a damaged archive replace a sound one.
-  claim before save_archive(from, _, backup) {
-    if backup is some(to) and not forcing.force {
-      once_held_nothing(to) or spoils_nothing(from, to)
-    }
-  }
-
-  // Only `--backup` takes a lock.
-  claim before io.Folder.lock(_) { backing_up.backup }
-
-  backup = backup_of(output)
-  _turn = if backing_up.backup { locking.take_turn([output, backup]) } else { [] }
-  if not forcing.force and entry.source.is_empty() {
-    output.check_loses_nothing(entry.archive, :archive_of_empty_source)
-  }
-
-  needs_backup = backing_up.backup and output.would_lose(entry.archive)
-  if needs_backup { backups.check_fit(input, output, backup) }
-  seen_output = if backing_up.backup { look_at(output) } else { none }
-  seen_backup = if needs_backup { look_at(backup) } else { none }
-  if not forcing.force {
-    output.check_loses_only_an_archive()
-    if needs_backup { backups.check_replaceable(output, backup) }
-  }
-
-  copy_to = if needs_backup { backup } else { none }
-  save_archive(output, entry.archive, copy_to) catch error {
-    names = [seen_output, seen_backup].filter_map(it => {
-      if it is some(seen) and seen.may_be_replaced() { "{seen.file.name}" } else { none }
-    })
-
-    if names.is_empty() { fail error }
-    listed = system.unquoted_line(names.join(" and "))
-    fail CannotWrite { message: "kickpack: {error}; {listed} may already have been replaced" }
-  }
-}
-
 // Returns the report, and the way to exit once it's printed.
 fn judge(entry: Entry, contest: Contest) -> (Text, Exit) {
   claim if contest.limit is some(limit) and entry.archive.size > limit {
@@ -356,7 +208,7 @@ fn run(command: Command) -> Exit {
       output = Output(file)
       output.check_isnt_input(input)
       entry = inputs.packed(input, inputs.read_source(input, bound))
-      save_entry(input, output, entry, forcing, backing_up)
+      saving.save_entry(input, output, entry, forcing, backing_up)
       (text, exit) = judge(entry, contest)
       io.print_error(text)  // The archive may be going to standard output.
       exit
@@ -403,7 +255,7 @@ fn main() -> u8 {
     or cli.read<Command> failed _
     or any cli.read<Command>(_, _, _, _, _) returned command {
       match command {
-        :pack(_, _, contest, _, _, _) => any save_entry(_, _, entry, _, _) returned _ {
+        :pack(_, _, contest, _, _, _) => any saving.save_entry(_, _, entry, _, _) returned _ {
           result == code_for(entry.archive.size, contest)
         }
         :unpack(_, _, _, _) => result == 0 and outputs.write_source returned _
@@ -429,7 +281,7 @@ fn main() -> u8 {
     or cli.read<Command> failed _
     or io.is_same_file returned true
     or has_io_failed()
-    or save_entry failed _
+    or saving.save_entry failed _
     or has_kept_output()
 
   command = cli.read<Command>("kickpack") catch e { return cli.report(e) }
