@@ -1,4 +1,6 @@
 // The kickpack command. It runs what the command line asks for, and chooses the exit code.
+part proofs/main
+
 import cli
 import file_changes { Writer }
 import file_details
@@ -15,132 +17,6 @@ import ./outputs { CannotWrite, Output, loses_nothing }
 import ./parser
 import ./report
 import ./saving
-
-// All that `pack` saves is the archive of its input, in the file that was named for that, and with
-// the options that were given. The claims on `save_entry` say what it may replace.
-claim before saving.save_entry(input, output, entry, forcing, backing_up) {
-  any cli.read<Command>(_, _, _, _, _) returned :pack(from, to, _, force, backup, _) {
-    (input, forcing, backing_up) == (from, force, backup)
-      and stands_for(output, to)
-      and spares(input, output)
-      and was_read(input, entry.source)
-      and is_archive_of(input, entry.archive)
-  }
-}
-
-// All that `unpack` writes is the source that its input holds, where it was asked to.
-claim before outputs.write_source(destination, bytes) {
-  any cli.read<Command>(_, _, _, _, _) returned :unpack(input, to, _, _) {
-    is_source_in(input, bytes)
-      and if destination is some(output) {
-        to is some(file) and stands_for(output, file) and spares(input, output)
-      } else {
-        to is none
-      }
-  }
-}
-
-// Unless it's forced to, `unpack` never changes what a file holds.
-claim before outputs.write_source(destination, bytes) {
-  any cli.read<Command>(_, _, _, _, _) returned :unpack(_, _, forcing, _) {
-    if destination is some(output) { forcing.force or loses_nothing(output, bytes) }
-  }
-}
-
-// No source that's larger than `--max-source` is parsed, decoded or written.
-claim before parser.parse(source) { is_allowed(source.size) or source == codec.primer }
-claim before codec.decode(_, _, source_size) { is_allowed(source_size) }
-claim before outputs.write_source(_, source) { is_allowed(source.size) }
-
-// Nothing is written in any other way, or for a source or an archive that's refused.
-claim before io.save_or_print(_, _) { archive.unpack returned _ }
-claim never uses io.save_or_print except [outputs.write_source]
-claim never uses saving.save_archive except [saving.save_entry]
-claim never uses io.save except [saving.save_archive]
-claim never uses io.copy_file except [saving.save_archive]
-claim never uses file_changes.save_by_writer except [saving.save_archive]
-claim never uses io.Folder.lock except [saving.save_entry]
-
-claim never uses files except [
-  io.read,
-  io.is_same_file,
-  io.stat,
-  io.stat_no_follow,
-  io.open,
-  io.File.read_all,
-  io.reader,
-  io.Reader.fill,
-  file_details.resolve_link,
-  file_details.with_parent,
-  file_details.metadata_of,
-  io.Folder.lock,
-  io.copy_file,
-  io.save,
-  io.save_or_print,
-  file_changes.save_by_writer,
-  Writer.add,
-  Writer.sync,
-]
-
-spec fn stands_for(output: Output, file: cli.File) -> Bool {
-  output.name[..] == file.text() and output.path == file.path()
-}
-
-spec fn spares(input: cli.File, output: Output) -> Bool {
-  io.is_same_file(input.path(), output.path) returned false
-}
-
-spec fn is_allowed(source_size: Int) -> Bool {
-  any cli.read<Command>(_, _, _, _, _) returned command {
-    match command {
-      :pack(_, _, _, _, _, bound) | :unpack(_, _, _, bound) => source_size <= bound.max_source
-      :report(_, _, bound) | :costs(_, _, _, bound) => source_size <= bound.max_source
-      :generate(_) => false
-    }
-  }
-}
-
-spec fn was_read(input: cli.File, bytes: [u8]) -> Bool {
-  (any io.read(path, _) returned contents { path == input.path() and contents == bytes })
-    or any inputs.read_source_or_archive(file, _) returned contents {
-      file == input and contents == bytes
-    }
-}
-
-spec fn is_archive_of(input: cli.File, bytes: [u8]) -> Bool {
-  any archive.pack(source) returned entry { was_read(input, source) and bytes == entry.archive }
-}
-
-spec fn is_source_in(input: cli.File, bytes: [u8]) -> Bool {
-  any archive.unpack(given, _) returned entry { was_read(input, given) and bytes == entry.source }
-}
-
-spec fn has_io_failed() -> Bool {
-  io.is_same_file failed _
-    or io.read failed _
-    or inputs.read_source_or_archive failed io.Error
-    or outputs.write_source failed _
-    or io.write_stdout failed _
-}
-
-spec fn has_refused_input() -> Bool {
-  inputs.read_source failed Refusal
-    or inputs.read_source_or_archive failed Refusal
-    or archive.pack failed _
-    or archive.unpack failed _
-    or costs.survey failed _
-}
-
-// `unpack` keeps an output only without `--force`, and only once the archive has been accepted.
-spec fn has_kept_output() -> Bool {
-  any cli.read<Command>(_, _, _, _, _) returned :unpack(_, _, forcing, _) {
-    not forcing.force and archive.unpack returned _ and Output.check_loses_nothing failed _
-  }
-}
-
-spec fn code_for(archive_size: Int, contest: Contest) -> u8 {
-  if contest.limit is some(limit) and archive_size > limit { 3 } else { 0 }
-}
 
 table Exit   | code: u8 {
   done       | 0
@@ -295,3 +171,71 @@ fn main() -> u8 {
 
   exit.code
 }
+
+// The rest are the claims about the whole program, which can only go in this file.
+
+// All that `pack` saves is the archive of its input, in the file that was named for that, and with
+// the options that were given. The claims in saving.stet say what it may replace.
+claim before saving.save_entry(input, output, entry, forcing, backing_up) {
+  any cli.read<Command>(_, _, _, _, _) returned :pack(from, to, _, force, backup, _) {
+    (input, forcing, backing_up) == (from, force, backup)
+      and stands_for(output, to)
+      and spares(input, output)
+      and was_read(input, entry.source)
+      and is_archive_of(input, entry.archive)
+  }
+}
+
+// All that `unpack` writes is the source that its input holds, where it was asked to.
+claim before outputs.write_source(destination, bytes) {
+  any cli.read<Command>(_, _, _, _, _) returned :unpack(input, to, _, _) {
+    is_source_in(input, bytes)
+      and if destination is some(output) {
+        to is some(file) and stands_for(output, file) and spares(input, output)
+      } else {
+        to is none
+      }
+  }
+}
+
+// Unless it's forced to, `unpack` never changes what a file holds.
+claim before outputs.write_source(destination, bytes) {
+  any cli.read<Command>(_, _, _, _, _) returned :unpack(_, _, forcing, _) {
+    if destination is some(output) { forcing.force or loses_nothing(output, bytes) }
+  }
+}
+
+// No source that's larger than `--max-source` is parsed, decoded or written.
+claim before parser.parse(source) { is_allowed(source.size) or source == codec.primer }
+claim before codec.decode(_, _, source_size) { is_allowed(source_size) }
+claim before outputs.write_source(_, source) { is_allowed(source.size) }
+
+// Nothing is written in any other way, or for a source or an archive that's refused.
+claim before io.save_or_print(_, _) { archive.unpack returned _ }
+claim never uses io.save_or_print except [outputs.write_source]
+claim never uses saving.save_archive except [saving.save_entry]
+claim never uses io.save except [saving.save_archive]
+claim never uses io.copy_file except [saving.save_archive]
+claim never uses file_changes.save_by_writer except [saving.save_archive]
+claim never uses io.Folder.lock except [saving.save_entry]
+
+claim never uses files except [
+  io.read,
+  io.is_same_file,
+  io.stat,
+  io.stat_no_follow,
+  io.open,
+  io.File.read_all,
+  io.reader,
+  io.Reader.fill,
+  file_details.resolve_link,
+  file_details.with_parent,
+  file_details.metadata_of,
+  io.Folder.lock,
+  io.copy_file,
+  io.save,
+  io.save_or_print,
+  file_changes.save_by_writer,
+  Writer.add,
+  Writer.sync,
+]
