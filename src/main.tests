@@ -534,9 +534,13 @@ test "costs refuses a source as pack does" with scenarios {
   })
 }
 
-// These begin as an archive does, which is all that `pack` asks of what it replaces.
-const previous: List<u8> = [0xfb, 1]
-const earlier: List<u8> = [0xfb, 2]
+// What ARCHIVE and its backup hold before a pack. They're sound, and `pack` never decodes them.
+const previous: List<u8> = container.seal("previous")
+const earlier: List<u8> = container.seal("earlier")
+
+// These only begin as an archive does.
+const damaged_entry: List<u8> = [0xfb, 1]
+const damaged_backup: List<u8> = [0xfb, 2]
 
 test "--backup goes back one step, though I pack twice or pack a bad source" with scenarios {
   over = "// Quentin wants a zigzag before every shot.\n{rovers}"
@@ -586,8 +590,17 @@ test "pack keeps to the rules for backups, whatever the two files hold" with sce
   set_time_limit(120s)
   entry = archive.pack(team).archive
   notes = copy "notes".bytes
-  outputs: List<List<u8>?> = [none, [], entry, entry + [0], copy entry[..9], previous, notes]
-  backups: List<List<u8>?> = [none, [], earlier, notes]
+  outputs: List<List<u8>?> = [
+    none,
+    [],
+    entry,
+    entry + [0],
+    copy entry[..9],
+    damaged_entry,
+    previous,
+    notes,
+  ]
+  backups: List<List<u8>?> = [none, [], damaged_backup, notes]
   options = each("", "--force", "--backup", "--backup --force")
   with_tool(() => {
     reported = run_command("report team.kick").stdout
@@ -620,8 +633,7 @@ fn check_no_backup(input: Str, message: Str) {
       == CommandResult { exit_code: 2, stderr: "kickpack: {message}\n" }
   }
 
-  file_details.chmod("e.kpk", 0o600)
-  expect io.read("e.kpk") == previous
+  expect read_file_bytes("e.kpk") == previous
 }
 
 test "an archive that can't be read, or a backup that can't be written, is named" with scenarios {
@@ -669,19 +681,20 @@ test "a backup that's a folder is refused" with scenarios {
 
 test "whatever fails, the previous entry is in ARCHIVE or in the backup" with scenarios {
   set_time_limit(120s)
+  (entry, old_backup) = each((previous, earlier), (damaged_entry, damaged_backup))
   with_tool(() => {
-    write_file("e.kpk", previous)
-    write_file("e.bak", earlier)
+    write_file("e.kpk", entry)
+    write_file("e.bak", old_backup)
     outcome = simulate(() => run_command("pack team.kick e.kpk --backup"))
     scenarios.power_loss()
     (output, backup) = (read_file_bytes("e.kpk"), read_file_bytes("e.bak"))
-    expect backup == previous or (backup == earlier and output == previous)
+    expect backup == entry or (backup == old_backup and output == entry)
 
     // Packing again finishes the job.
     expect run_command("pack team.kick e.kpk --backup").exit_code == 0
-    expect read_file_bytes("e.bak") == previous
+    expect read_file_bytes("e.bak") == entry
     expect run_command("unpack e.kpk").stdout == team
-    expect output == read_file_bytes("e.kpk") or (output == previous and outcome.exit_code != 0)
+    expect output == read_file_bytes("e.kpk") or (output == entry and outcome.exit_code != 0)
   })
 }
 
@@ -861,7 +874,7 @@ fn replaced_by_failure(spoil: nonblocking fn(edit FakeDisk)) -> List<Text>? {
 test "whatever room it lacks, a pack changes neither file" with scenarios {
   set_time_limit(120s)
   size = archive.pack(team).archive.size
-  output = previous + List.filled(each(0, size), u8(0))  // Either file may be the larger.
+  output = container.seal(List.filled(each(0, size), u8(0)))  // Either file may be the larger.
   backup = each<List<u8>?>(earlier, none)
   limits_each_file = each(true, false)
   needed = if limits_each_file { max(output.size, size) } else { output.size + size }
@@ -891,8 +904,12 @@ test "whatever may not be written, a pack changes neither file" with scenarios {
 
 test "whichever call fails, pack says just which files it has replaced" with scenarios {
   set_time_limit(120s)
-  (output, backup) =
-    each<(List<u8>?, List<u8>?)>((previous, earlier), (previous, none), (none, earlier))
+  (output, backup) = each<(List<u8>?, List<u8>?)>(
+    (previous, earlier),
+    (previous, none),
+    (none, earlier),
+    (damaged_entry, damaged_backup),  // Only now is the backup read whole.
+  )
   with_tool(() => {
     var has_failed_late = false
     for call in 0..100 {
@@ -992,12 +1009,12 @@ test "of several reasons to refuse a backup, pack gives the first in a fixed ord
     io.remove("e.bak")
     write_file("e.bak", "notes")
     expect run_command(command).stderr.contains("e.kpk isn't an archive")
-    write_file("e.kpk", [0xfb])
+    write_file("e.kpk", damaged_entry)
     expect run_command(command).stderr.contains("e.bak isn't an archive")
-    write_file("e.bak", archive.pack(rovers).archive)
+    write_file("e.bak", earlier)
     file_details.chmod("e.bak", 0o400)
     expect run_command(command) == damage_refusal
-    write_file("e.kpk", archive.pack("").archive)
+    write_file("e.kpk", previous)
     expect run_command(command).stderr == "kickpack: \"e.bak\": access is denied\n"
   })
 }
