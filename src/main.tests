@@ -6,10 +6,12 @@ import server/scenarios {
   CommandResult, check_all_or_nothing, read_file, read_file_bytes, run_command, write_file,
 }
 
-const team = "team \"Rovers\";\n\n// Chase it.\non tick() \{\n  move_to(ball.position, 1.0);\n}\n"
+pub const team =
+  "team \"Rovers\";\n\n// Chase it.\non tick() \{\n  move_to(ball.position, 1.0);\n}\n"
+
 const rovers = "team \"Rovers\";\non tick() \{ shoot(their_goal.center, 1.0); }\n"
 
-fn with_tool(scene: fn()) {
+pub fn with_tool(scene: fn()) {
   files = [("team.kick", team), ("bad.kick", "let a = 1;\nlet b = (a;\n"), ("old", "old")]
   scenarios.run(main, autostart: false, files: files.map(x => (x.0, x.1.bytes)), scene)
 }
@@ -22,72 +24,6 @@ test "a source is packed, and unpacked to a file or to standard output" with sce
     expect run_command("unpack entry old --force") == CommandResult {}
     expect read_file("new") == team and read_file("old") == team
   })
-}
-
-test "source that won't parse is turned away with its place, and nothing is written"
-    with scenarios {
-  with_tool(() => {
-    expect run_command("pack bad.kick old")
-      == CommandResult { exit_code: 1, stderr: "bad.kick:2:11: expected `)`, but found `;`\n" }
-    expect read_file("old") == "old"
-  })
-}
-
-test "a damaged archive is refused, and nothing is written" with scenarios {
-  with_tool(() => {
-    _ = run_command("pack team.kick entry")
-    var bytes = read_file_bytes("entry") else panic("it was just packed")
-    write_file("cut", bytes[..bytes.size - 1])
-    bytes[6] ^= 1
-    write_file("flipped", bytes)
-    for (name, reason) in [
-      ("cut", "this archive is truncated: it's shorter than its header says"),
-      ("flipped", "this archive is damaged: its checksum is wrong"),
-      ("team.kick", "this isn't a Kick archive"),
-    ] {
-      expect run_command("unpack {name} old")
-        == CommandResult { exit_code: 1, stderr: "{name}: {reason}\n" }
-    }
-
-    expect read_file("old") == "old"
-  })
-}
-
-test "an archive that's cut down to nothing isn't said to fit" with scenarios {
-  with_tool(() => {
-    write_file("entry", [])
-    expect run_command("report entry --limit 1024") == CommandResult {
-      exit_code: 1,
-      stderr: "entry: this archive is truncated: it's shorter than its header says\n",
-    }
-
-    // `pack` is only ever given a source.
-    expect run_command("pack entry empty").exit_code == 0
-    expect run_command("unpack empty") == CommandResult {}
-  })
-}
-
-// `report` goes by the first byte to tell an archive from a source, so each of those is tried.
-test "both commands that take an archive refuse every cut and a change to any byte" with scenarios {
-  set_time_limit(120s)
-  whole = archive.pack(team).archive
-  var damaged = List<List<u8>>()
-  for at in 0..whole.size {
-    damaged.push(copy whole[..at])
-    for change in 1..=if at == 0 { 255 } else { 3 } {
-      damaged.push(whole[..at] + [whole[at] ^ u8(change)] + whole[at + 1..])
-    }
-  }
-
-  with_tool(
-    () => for bytes in damaged {
-      write_file("entry", bytes)
-      for command in ["unpack entry", "report entry --limit 1024"] {
-        refusal = run_command(command)
-        expect refusal.exit_code == 1 and refusal.stdout == ""
-      }
-    }
-  )
 }
 
 test "a slip on the command line destroys nothing" with scenarios {
@@ -165,44 +101,6 @@ test "an output that can't be read is kept, unless it's empty or the command is 
 
     expect run_command("{command} out --force").exit_code == 0
     expect run_command("{command} empty").exit_code == 0
-  })
-}
-
-fn refused_as_over(name: Str, bound: Str) -> CommandResult {
-  CommandResult {
-    exit_code: 1,
-    stderr: "{name}: the source is larger than {bound} bytes; raise --max-source to allow it\n",
-  }
-}
-
-test "each command takes a source of --max-source bytes, and no more" with scenarios {
-  source = each(team, "   ")  // The second is smaller than its archive.
-  with_tool(() => {
-    write_file("source", source)
-    write_file("entry", archive.pack(source).archive)
-    for (command, input, output) in [
-      ("pack", "source", "old --force"),
-      ("unpack", "entry", "old --force"),
-      ("unpack", "entry", ""),
-      ("report", "source", ""),
-      ("report", "entry", ""),
-    ] {
-      write_file("old", "old")
-      line = "{command} {input} {output} --max-source"
-      expect run_command("{line} {source.size - 1}") == refused_as_over(input, "{source.size - 1}")
-      expect read_file("old") == "old"
-      expect run_command("{line} {source.size}").exit_code == 0
-    }
-  })
-}
-
-test "a source that's too large is refused unparsed, whatever the output holds" with scenarios {
-  with_tool(() => {
-    for command in ["pack bad.kick old", "pack bad.kick new", "report bad.kick"] {
-      expect run_command("{command} --max-source 20") == refused_as_over("bad.kick", "20")
-    }
-
-    expect read_file("old") == "old" and read_file("new") is none
   })
 }
 
@@ -337,200 +235,6 @@ test "whatever fails, an unpacked file is the old one or the new one" with scena
   with_tool(() => {
     write_file("entry", archive.pack(team).archive)
     check_all_or_nothing("unpack entry old --force")
-  })
-}
-
-fn check_costs(arguments: Str, exit_code: u8, lines: Str) {
-  expect run_command("costs {arguments}") == CommandResult { exit_code, stdout: "{lines}\n" }
-}
-
-test "costs lists what each item saves, and what's left with all of them cut" with scenarios {
-  with_tool(() => {
-    write_file(
-      "t.kick",
-      """
-        // Rovers, for the spring league.
-        // Thanks to Quentin for the zigzag.
-        team "Rovers";
-
-        const RANGE = 20; // in metres
-        const OLD_RANGE = 35.75;
-
-        fn zigzag(width) \{
-            move_to(vec(width * 7, 13), 0.9);
-        }
-
-        player striker \{
-            on tick() \{
-                if distance(me.position, their_goal.center) < RANGE \{ shoot(their_goal.center, 1.0); }
-            }
-        }
-
-        """,
-    )
-    check_costs("t.kick", 0, """
-      t.kick:1-2: saves 23: // Rovers, for the spring league. // Tha
-      t.kick:8-10: saves 11: unused fn zigzag
-      t.kick:12-16: saves 10: player striker
-      t.kick:6-6: saves 7: unused const OLD_RANGE
-      t.kick:13-15: saves 7: on tick in striker
-      t.kick:5-5: saves 5: // in metres
-      t.kick:3-3: saves 2: team
-      t.kick:5-5: saves -1: const RANGE
-      Now: 77 bytes.
-      With all that is listed cut (8 of 8): 10 bytes.
-      """)
-    check_costs("t.kick --only unused --limit 58", 3, """
-      t.kick:8-10: saves 11: unused fn zigzag
-      t.kick:6-6: saves 7: unused const OLD_RANGE
-      Now: 77 bytes, 19 over the limit.
-      With all that is listed cut (2 of 2): 58 bytes, 0 to spare.
-      """)
-  })
-}
-
-test "costs goes by the scopes to say what's unused" with scenarios {
-  with_tool(() => {
-    write_file(
-      "s.kick",
-      """
-        const hidden = 1;
-        let count = 0;
-        const position = 2;
-        fn spin(n) \{ spin(n - 1); }
-        fn tick() \{ }
-        on tick(hidden) \{ count = hidden + me.position; later(); }
-        fn later() \{ }
-        let twice = 3;
-        let twice = twice + 1;
-        player keeper \{
-            const reach = 4;
-            player inner \{ let spare = 5; }
-        }
-        player back \{
-            const reach = 6;
-            on goal() \{ say(reach); }
-        }
-
-        """,
-    )
-    check_costs("s.kick --only unused", 0, """
-      s.kick:4-4: saves 7: unused fn spin
-      s.kick:9-9: saves 4: unused let twice
-      s.kick:1-1: saves 3: unused const hidden
-      s.kick:3-3: saves 2: unused const position
-      s.kick:5-5: saves 2: unused fn tick
-      s.kick:11-11: saves 2: unused const reach in keeper
-      s.kick:12-12: saves 2: unused let spare in inner
-      Now: 71 bytes.
-      With all that is listed cut (7 of 7): 48 bytes.
-      """)
-  })
-}
-
-test "costs doesn't let a player hide a name until the player ends" with scenarios {
-  with_tool(() => {
-    function = "fn striker() \{ shoot(their_goal.center, 1.0); }\n"
-    player = "player striker \{ on tick() \{ striker(); } }\n"
-    write_file("t.kick", function + player)
-    check_costs("t.kick --only unused --limit 16", 3, "Now: 20 bytes, 4 over the limit.")
-
-    write_file(
-      "u.kick",
-      """
-        const keeper = 1;
-        player keeper \{ on tick() \{ say(keeper); } }
-        player winger \{ on tick() \{ winger(); } }
-        fn winger() \{ move_to(ball.position, 0.9); }
-        let back = 2;
-        player back \{ player inner \{ on tick() \{ back = 3; } } }
-        fn sweeper() \{ move_to(vec(7, 13), 0.5); }
-        player sweeper \{ on tick() \{ say(4); } }
-        on goal() \{ say(sweeper); }
-        const pivot = 5;
-        player pivot \{ const pivot = 6; on tick() \{ say(pivot); } }
-
-        """,
-    )
-    check_costs("u.kick --only unused", 0, """
-      u.kick:7-7: saves 7: unused fn sweeper
-      u.kick:10-10: saves 2: unused const pivot
-      Now: 68 bytes.
-      With all that is listed cut (2 of 2): 58 bytes.
-      """)
-  })
-}
-
-test "costs finds comments wherever they are, and shows them on one line" with scenarios {
-  with_tool(() => {
-    write_file("c.kick", concat([
-      "\u{feff}// one\r\n  // two\r\n\r\nlet/* glue */a = 1; // trailing\r\n// alone\r\n",
-      "/* Über\tdie Flügel\u{1b} spielen,\r\n   und dann früh flanken. */\r\nlet b = a;",
-    ]))
-    check_costs("c.kick --only comments --limit 20", 3, """
-      c.kick:6-7: saves 44: /* Über die Flügel? spielen, und dann fr
-      c.kick:1-2: saves 8: // one // two
-      c.kick:4-4: saves 7: /* glue */
-      c.kick:4-4: saves 6: // trailing
-      c.kick:5-5: saves 4: // alone
-      Now: 82 bytes, 62 over the limit.
-      With all that is listed cut (5 of 5): 17 bytes, 3 to spare.
-      """)
-  })
-}
-
-test "costs lists the items that the coder spends most on, 20 unless it's told" with scenarios {
-  set_time_limit(120s)
-  with_tool(() => {
-    write_file(
-      "n.kick",
-      """
-        // a
-        let a = 1;
-        // Quixotic jumps vex my bold wizard: 7f3a91c4, 58e0d2b6.
-        let b = 2; // b
-
-        """,
-    )
-    check_costs("n.kick --only comments --top 1 --limit 1000", 0, """
-      n.kick:3-3: saves 42: // Quixotic jumps vex my bold wizard: 7f
-      Now: 62 bytes, 938 to spare.
-      With all that is listed cut (1 of 3): 20 bytes, 980 to spare.
-      """)
-    check_costs("n.kick --top 0", 0, "Now: 62 bytes.")
-
-    write_file("many.kick", "/**/".repeat(21))
-    expect run_command("costs many.kick").stdout.contains("(20 of 21)")
-  })
-}
-
-test "with nothing to list, costs gives just the size" with scenarios {
-  with_tool(() => {
-    write_file("e.kick", "on tick() \{ }\n")
-    check_costs("e.kick --only comments --limit 64", 0, "Now: 11 bytes, 53 to spare.")
-    check_costs("e.kick --only unused --limit 11", 0, "Now: 11 bytes, 0 to spare.")
-    check_costs("e.kick --only unused --limit 10", 3, "Now: 11 bytes, 1 over the limit.")
-  })
-}
-
-test "costs refuses a source as pack does" with scenarios {
-  with_tool(() => {
-    write_file("bad.kick", "// fine\nlet a = ;\n")
-    write_file("big.kick", "let a = 1;\n")
-    write_file("entry", archive.pack(team).archive)
-    for (input, exit_code, error) in [
-      ("bad.kick", 1, "bad.kick:2:9:"),
-      ("big.kick --max-source 10", 1, "--max-source"),
-      ("entry", 1, "entry:1:1:"),
-      ("missing", 2, "no such file"),
-    ] {
-      refusal = run_command("costs {input}")
-      expect refusal == run_command("pack {input} new")
-      expect refusal.exit_code == exit_code and refusal.stderr.contains(error)
-    }
-
-    expect run_command("costs big.kick --max-source 11").exit_code == 0
-    expect run_command("costs big.kick --only players").exit_code == 2
   })
 }
 
