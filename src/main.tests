@@ -1,7 +1,6 @@
 // These tests run the real main on a simulated machine.
 import crc
 import file_details
-import system { FakeDisk }
 import server/scenarios { CommandResult, read_file, read_file_bytes, run_command, write_file }
 
 pub const team =
@@ -125,8 +124,8 @@ pub const previous: List<u8> = container.seal("previous")
 pub const earlier: List<u8> = container.seal("earlier")
 
 // These only begin as an archive does.
-const damaged_entry: List<u8> = [0xfb, 1]
-const damaged_backup: List<u8> = [0xfb, 2]
+pub const damaged_entry: List<u8> = [0xfb, 1]
+pub const damaged_backup: List<u8> = [0xfb, 2]
 
 test "--backup goes back one step, though I pack twice or pack a bad source" with scenarios {
   over = "// Quentin wants a zigzag before every shot.\n{rovers}"
@@ -233,20 +232,6 @@ test "an archive that can't be read, or a backup that can't be written, is named
   })
 }
 
-test "if the archive's folder can't be used, the archive is named" with scenarios {
-  with_tool(() => {
-    io.make_folders("closed")
-    write_file("closed/e.kpk", previous)
-    file_details.chmod("closed", 0)
-    for name in ["closed/e.kpk", "missing/e.kpk", "old/e.kpk"] {
-      outcome = run_command("pack team.kick {name} --backup")
-      expect outcome.exit_code == 2 and outcome.stderr.contains(name)
-    }
-
-    expect read_file("missing") is none
-  })
-}
-
 test "a backup never replaces the source" with scenarios {
   with_tool(() => {
     write_file("e.bak", team)
@@ -262,197 +247,6 @@ test "a backup that's a folder is refused" with scenarios {
     write_file("e.kpk", previous)
     io.make_folders("e.bak")
     check_no_backup("team.kick", "the backup e.bak isn't an ordinary file")
-  })
-}
-
-test "whatever fails, the previous entry is in ARCHIVE or in the backup" with scenarios {
-  set_time_limit(120s)
-  (entry, old_backup) = each((previous, earlier), (damaged_entry, damaged_backup))
-  with_tool(() => {
-    write_file("e.kpk", entry)
-    write_file("e.bak", old_backup)
-    outcome = simulate(() => run_command("pack team.kick e.kpk --backup"))
-    scenarios.power_loss()
-    (output, backup) = (read_file_bytes("e.kpk"), read_file_bytes("e.bak"))
-    expect backup == entry or (backup == old_backup and output == entry)
-
-    // Packing again finishes the job.
-    expect run_command("pack team.kick e.kpk --backup").exit_code == 0
-    expect read_file_bytes("e.bak") == entry
-    expect run_command("unpack e.kpk").stdout == team
-    expect output == read_file_bytes("e.kpk") or (output == entry and outcome.exit_code != 0)
-  })
-}
-
-test "two packs at once each keep what they replace" with scenarios {
-  set_time_limit(120s)
-  with_tool(() => {
-    write_file("other.kick", "let a = 1;\n")
-    if each(true, false) { write_file("e.kpk", previous) }
-    scenarios.check_concurrent("pack team.kick e.kpk --backup", "pack other.kick ./e.kpk --backup")
-  })
-}
-
-test "two packs at once keep all three entries, though one goes through a link" with scenarios {
-  set_time_limit(120s)
-  with_tool(() => {
-    write_file("other.kick", "let a = 1;\n")
-    write_file("e.kpk", previous)
-    io.make_folders("sub")
-    file_details.make_symlink("../e.kpk", "sub/e.kpk")
-    scenarios.check_concurrent(
-      "pack team.kick e.kpk --backup",
-      "pack other.kick sub/e.kpk --backup",
-    )
-  })
-}
-
-// The files that hold an entry, and the symbolic links, each with where it leads.
-data Layout { entries: List<Text>, links: List<(Path, Path)> }
-
-test "two packs at once take turns, however links bring their files together" with scenarios {
-  set_time_limit(120s)
-  layout = each(
-    // Both ARCHIVEs lead to a third folder, and one by two steps. At first the file may be missing.
-    Layout { entries: ["c/e"], links: [("a/e.kpk", "../c/e"), ("b/e.kpk", "../a/e.kpk")] },
-    Layout { entries: [], links: [("a/e.kpk", "../c/e"), ("b/e.kpk", "../a/e.kpk")] },
-    // One run's backup is the other's ARCHIVE.
-    Layout { entries: ["a/e.kpk", "b/e.kpk"], links: [("a/e.bak", "../b/e.kpk")] },
-    // Each run needs both folders, so each could hold the one that the other is waiting for.
-    Layout { entries: ["a/e", "b/e"], links: [("a/e.kpk", "../b/e"), ("b/e.kpk", "../a/e")] },
-    // One folder has two names, so a run could wait for itself.
-    Layout {
-      entries: ["a/e"],
-      links: [("a/e.kpk", "../c/a/e"), ("c/a", "../a"), ("b/e.kpk", "../a/e")],
-    },
-  )
-  with_tool(() => {
-    write_file("other.kick", "let a = 1;\n")
-    for folder in ["a", "b", "c"] { io.make_folders("./{folder}") }
-    for name in layout.entries { write_file(name, container.seal(name)) }
-    for (link, target) in layout.links { file_details.make_symlink(target, link) }
-    scenarios.check_concurrent(
-      "pack team.kick a/e.kpk --backup",
-      "pack other.kick b/e.kpk --backup",
-    )
-  })
-}
-
-test "only --backup waits for a folder that's locked" with scenarios {
-  with_tool(() => {
-    write_file("real/e", previous)
-    file_details.make_symlink("real/e", "e.kpk")
-    lock = io.lock("real/")
-    expect run_command("pack team.kick e.kpk").exit_code == 0
-
-    waiting = scenarios.start_command("pack team.kick e.kpk --backup")
-    expect waiting.wait_for_exit(1m) is none
-    _ = take lock
-    expect waiting.wait_for_exit(1m) == 0
-  })
-}
-
-test "a pack with no room, or a write-protected entry, keeps my step back" with scenarios {
-  backup = each<List<u8>?>(earlier, none)
-  with_tool(() => {
-    write_file("e.kpk", previous)
-    set_file("e.bak", backup)
-    if each(true, false) {
-      scenarios.main_host().edit_disk(disk => { disk.max_file_size = previous.size })
-    } else {
-      file_details.chmod("e.kpk", 0o400)
-    }
-
-    outcome = run_command("pack team.kick e.kpk --backup")
-    expect outcome.exit_code == 2 and outcome.stderr.contains("e.kpk")
-    expect read_file_bytes("e.kpk") == previous and read_file_bytes("e.bak") == backup
-  })
-}
-
-// Returns what a name leads to, through any links.
-fn contents_of(name: Str) -> List<u8>? {
-  io.read("./{name}") catch io.Error { reason: :missing, .. } { return none }
-}
-
-// Runs `pack --backup` on a disk that `spoil` sets up, and returns none if it succeeds. Otherwise
-// it returns the files that were replaced, having checked that the message names just those.
-fn replaced_by_failure(spoil: nonblocking fn(edit FakeDisk)) -> List<Text>? {
-  (output, backup) = (contents_of("e.kpk"), contents_of("e.bak"))
-  scenarios.main_host().edit_disk(spoil)
-  outcome = run_command("pack team.kick e.kpk --backup")
-  scenarios.main_host().edit_disk(disk => {
-    sound = FakeDisk.new()
-    (disk.free_bytes, disk.max_file_size) = (sound.free_bytes, sound.max_file_size)
-    disk.failing_calls.clear()
-  })
-
-  var replaced = List<Text>()
-  if contents_of("e.kpk") != output { replaced.push("e.kpk") }
-  if contents_of("e.bak") != backup { replaced.push("e.bak") }
-  if outcome.exit_code == 0 {
-    expect replaced.has("e.kpk") and contents_of("e.bak") == (output else backup)
-    return none
-  }
-
-  expect outcome.exit_code == 2
-  expect if replaced.is_empty() {
-    not outcome.stderr.contains("replaced")
-  } else {
-    outcome.stderr.ends_with("; {replaced.join(" and ")} may already have been replaced\n")
-  }
-
-  replaced
-}
-
-test "whatever room it lacks, a pack changes neither file" with scenarios {
-  set_time_limit(120s)
-  size = archive.pack(team).archive.size
-  output = container.seal(List.filled(each(0, size), u8(0)))  // Either file may be the larger.
-  backup = each<List<u8>?>(earlier, none)
-  limits_each_file = each(true, false)
-  needed = if limits_each_file { max(output.size, size) } else { output.size + size }
-  with_tool(() => {
-    write_file("e.kpk", output)
-    set_file("e.bak", backup)
-    for room in [0, min(output.size, size), needed - 1, needed] {
-      replaced = replaced_by_failure(disk => {
-        if limits_each_file { disk.max_file_size = room } else { disk.free_bytes = room }
-      })
-
-      expect if room < needed { replaced is some([]) } else { replaced is none }
-    }
-  })
-}
-
-test "whatever may not be written, a pack changes neither file" with scenarios {
-  with_tool(() => {
-    write_file("entries/e", previous)
-    write_file("backups/e", earlier)
-    file_details.make_symlink("entries/e", "e.kpk")
-    file_details.make_symlink("backups/e", "e.bak")
-    file_details.chmod(each<Path>("entries/e", "entries", "backups/e", "backups"), 0o500)
-    expect replaced_by_failure(_ => {}) is some([])
-  })
-}
-
-test "whichever call fails, pack says just which files it has replaced" with scenarios {
-  set_time_limit(120s)
-  (output, backup) = each<(List<u8>?, List<u8>?)>(
-    (previous, earlier),
-    (previous, none),
-    (none, earlier),
-    (damaged_entry, damaged_backup),  // Only now is the backup read whole.
-  )
-  with_tool(() => {
-    var has_failed_late = false
-    for call in 0..100 {
-      set_file("e.kpk", output)
-      set_file("e.bak", backup)
-      replaced = replaced_by_failure(disk => { disk.failing_calls = [call] })
-      if replaced is some(["e.kpk", ..]) { has_failed_late = true }
-    }
-
-    expect has_failed_late  // There were no more calls than were tried.
   })
 }
 
