@@ -1,31 +1,25 @@
 #!/bin/sh
-# Tests `$PROGRAM pack --backup` on real links, devices and folders. It runs in an empty folder.
+# Tests `$PROGRAM pack --backup` on real links, devices and folders.
 set -eu
+. "$(dirname "$0")/helpers.sh"
 
-# Packs team.kick with these arguments, and checks the exit code. The messages go in the file err.
+# Takes the exit code to expect, and then more arguments for packing team.kick with a backup.
 pack() {
-  expected_code=$1
+  wanted=$1
   shift
-  code=0
-  timeout 60 "$PROGRAM" pack ../team.kick "$@" --backup 2> err || code=$?
-  if [ "$code" != "$expected_code" ]; then
-    echo "$scene: expected exit code $expected_code, but got $code: $(cat err)" >&2
-    exit 1
-  fi
+  expect_exit "$wanted" timeout 60 "$PROGRAM" pack ../team.kick "$@" --backup
 }
 
-# Moves to a new folder, where the named file holds the previous entry.
+# Starts a scene in which the named file holds the previous entry.
 begin() {
-  scene=$1
-  mkdir "../$scene"
-  cd "../$scene"
+  new_scene "$1"
   cp ../previous "$2"
 }
 
 expect_refusal() {
   pack 2 e.kpk
   pack 2 e.kpk --force
-  grep -qF -- "$1" err || { echo "$scene: expected '$1', but got: $(cat err)"; exit 1; }
+  expect_text err "$1"
   cmp e.kpk ../previous
 }
 
@@ -34,7 +28,6 @@ echo 'let a = 1;' > team.kick
 echo 'let b = 2;' > team.kick
 "$PROGRAM" pack team.kick new 2> err
 mkdir elsewhere
-cd elsewhere
 
 begin outside_the_working_folder ../elsewhere/e.kpk
 pack 0 "$PWD/../elsewhere/e.kpk"
@@ -128,9 +121,7 @@ done
 begin no_room e.kpk
 cp ../new e.bak
 "$PROGRAM" generate --size 20000 > ../larger.kick
-code=0
-(trap '' XFSZ; ulimit -f 1; exec "$PROGRAM" pack ../larger.kick e.kpk --backup 2> err) || code=$?
-test "$code" = 2
+expect_exit 2 sh -c 'trap "" XFSZ; ulimit -f 1; exec "$PROGRAM" pack ../larger.kick e.kpk --backup'
 cmp e.kpk ../previous
 cmp e.bak ../new
 test "$(ls -A | wc -l)" -eq 3

@@ -1,33 +1,28 @@
 #!/bin/sh
-# Checks what `$PROGRAM costs` says against `pack`, on large sources. It runs in an empty folder.
+# Checks what `$PROGRAM costs` says against `pack`, on large sources.
 set -eu
-
-packed_size() {
-  "$PROGRAM" pack /dev/stdin /dev/stdout 2> /dev/null | wc -c | tr -d ' '
-}
+. "$(dirname "$0")/helpers.sh"
 
 # A generated team's largest items have their lines to themselves, so sed can cut them. The time
 # limits are loose enough for a slow, busy machine. They're there to catch work for each item.
 "$PROGRAM" generate --size 300000 > team
 timeout 60 "$PROGRAM" costs team --top 3 | tr -d , > listing
-now=$(packed_size < team)
+now=$(packed_size team)
 grep -qx "Now: $now bytes." listing
 sed -n 's/^team:\([0-9]*\)-\([0-9]*\): saves \([0-9]*\): .*/\1,\2d \3/p' listing > cuts
 test "$(wc -l < cuts)" -eq 3
 while read -r lines saving; do
-  test "$(sed "$lines" team | packed_size)" -eq "$((now - saving))"
+  sed "$lines" team > rest
+  test "$(packed_size rest)" -eq "$((now - saving))"
 done < cuts
 
 cut -d ' ' -f 1 cuts > all.sed
-grep -q "(3 of [0-9]*): $(sed -f all.sed team | packed_size) bytes.$" listing
-
-repeated() {
-  awk -v count="$1" -v text="$2" 'BEGIN { for (i = 0; i < count; i++) printf "%s", text }'
-}
+sed -f all.sed team > rest
+grep -q "(3 of [0-9]*): $(packed_size rest) bytes.$" listing
 
 expect_items() {
   timeout 60 "$PROGRAM" costs "$1" --top 1 --only "$2" > listing
-  grep -qF "(1 of $3)" listing || { echo "$1: expected $3 items: $(cat listing)"; exit 1; }
+  expect_text listing "(1 of $3)"
 }
 
 repeated 200000 '/**/' > one_line

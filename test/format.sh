@@ -1,19 +1,18 @@
 #!/bin/sh
 # Checks that $PROGRAM opens archives that an earlier build wrote in version 1 of the format, and that
-# it writes the latest version just as earlier builds did. It runs in an empty folder.
+# it writes the latest version just as earlier builds did.
 #
 # If this fails, the models have changed, and archives that people already have would be refused.
 # Don't just change the sums: undo the change, or add a version to src/versions.stet.
 set -eu
-
-archives=$(dirname "$0")/archives
+. "$(dirname "$0")/helpers.sh"
 
 # Takes an archive's name, and what `cksum` prints for its source and for that source packed again.
 check() {
   "$PROGRAM" unpack "$archives/$1.kpk" "$1"
-  test "$(cksum < "$1")" = "$2" || { echo "$1.kpk unpacks to something else"; exit 1; }
+  test "$(cksum < "$1")" = "$2" || fail "$1.kpk unpacks to something else"
   "$PROGRAM" pack "$1" "$1.kpk" 2> "$1.report"
-  test "$(cksum < "$1.kpk")" = "$3" || { echo "$1 packs to something else"; exit 1; }
+  test "$(cksum < "$1.kpk")" = "$3" || fail "$1 packs to something else"
 }
 
 check harbour '1277326750 4471' '327378193 621'

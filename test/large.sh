@@ -1,16 +1,12 @@
 #!/bin/sh
-# Runs $PROGRAM on megabytes of source, both ordinary and awkward. It runs in an empty folder.
+# Runs $PROGRAM on megabytes of source, both ordinary and awkward.
 set -eu
+. "$(dirname "$0")/helpers.sh"
 
 # The time limit is loose enough for a slow, busy machine. It's there to catch quadratic work.
 round_trip() {
   timeout 60 "$PROGRAM" pack "$1" "$1.kpk" 2> "$1.report"
   timeout 30 "$PROGRAM" unpack "$1.kpk" | cmp - "$1"
-}
-
-# Prints a format, with its number, for each number up to a count.
-repeated() {
-  awk -v count="$1" -v format="$2" 'BEGIN { for (i = 0; i < count; i++) printf format, i, i / 2 }'
 }
 
 "$PROGRAM" generate --size 3000000 > team
@@ -19,8 +15,8 @@ baseline=$(sed -n 's/^Coding by byte frequencies would take \(.*\) bytes.$/\1/p'
 test "$((6 * $(wc -c < team.kpk)))" -lt "$baseline"
 
 # Some changes to the format show only at this size. See format.sh before you change the second sum.
-test "$(cksum < team)" = '4221080760 3000160' || { echo 'the generator has changed'; exit 1; }
-test "$(cksum < team.kpk)" = '586108807 210631' || { echo 'the format has changed'; exit 1; }
+test "$(cksum < team)" = '4221080760 3000160' || fail 'the generator has changed'
+test "$(cksum < team.kpk)" = '586108807 210631' || fail 'the format has changed'
 
 { printf 'let a = '; repeated 100000 '(['; repeated 100000 '])'; echo ';'; } > deep
 round_trip deep

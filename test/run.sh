@@ -1,27 +1,12 @@
 #!/bin/sh
-# Tests the output and exit codes of the built program, $PROGRAM. It runs in an empty folder.
+# Tests the output and exit codes of the built program, $PROGRAM.
 set -eu
-
-# Runs a command, saves what it prints in the files out and err, and checks its exit code.
-expect_exit() {
-  expected_code=$1
-  shift
-  code=0
-  "$@" > out 2> err || code=$?
-  if [ "$code" != "$expected_code" ]; then
-    echo "$*: expected exit code $expected_code, but got $code: $(cat err)"
-    exit 1
-  fi
-}
-
-expect_text() {
-  grep -qF -- "$2" "$1" || { echo "expected '$2' in $1, but got: $(cat "$1")"; exit 1; }
-}
+. "$(dirname "$0")/helpers.sh"
 
 # A comment may hold any bytes, and lines may end either way.
 printf '// caf\351 \000\r\non tick() {\n\tkick(ball);\n}' > team.kick
 expect_exit 0 "$PROGRAM" pack team.kick entry
-expect_exit 0 "$PROGRAM" unpack entry
+expect_exit 0 "$PROGRAM" unpack entry > out
 cmp team.kick out
 
 head -c 12 entry > cut
@@ -64,6 +49,8 @@ expect_exit 0 timeout 20 "$PROGRAM" unpack entry pipe
 wait $!
 cmp piped team.kick
 
+cat team.kick | "$PROGRAM" pack /dev/stdin /dev/stdout 2> err | cmp - entry
+
 echo 'earlier' > log
 "$PROGRAM" pack team.kick /dev/stdout >> log 2> err
 "$PROGRAM" pack team.kick /dev/fd/1 >> log 2> err
@@ -93,7 +80,7 @@ for pair in 'pack team.kick' 'unpack entry'; do
 done
 
 # An earlier build packed 20,000,001 bytes into this small archive.
-oversized=$(dirname "$0")/archives/oversized.kpk
+oversized=$archives/oversized.kpk
 expect_exit 1 "$PROGRAM" report "$oversized"
 expect_exit 1 "$PROGRAM" unpack "$oversized" huge.kick
 test ! -e huge.kick
@@ -109,7 +96,7 @@ cmp huge.kpk "$oversized"
 # A source of exactly the default is accepted.
 head -c 20000000 huge.kick > largest.kick
 expect_exit 0 "$PROGRAM" pack largest.kick largest.kpk
-expect_exit 0 "$PROGRAM" unpack largest.kpk
+expect_exit 0 "$PROGRAM" unpack largest.kpk > out
 cmp largest.kick out
 
 # A source is read only as far as the bound, so even one with no end is refused.
@@ -133,5 +120,5 @@ if [ -w /dev/full ]; then
   done
 fi
 
-expect_exit 0 "$PROGRAM" --help
+expect_exit 0 "$PROGRAM" --help > out
 expect_text out usage

@@ -1,6 +1,7 @@
 #!/bin/sh
-# Checks that $PROGRAM packs the end of a long source as well as its start. It runs in an empty folder.
+# Checks that $PROGRAM packs the end of a long source as well as its start.
 set -eu
+. "$(dirname "$0")/helpers.sh"
 
 # Prints lines that each begin with $2, have $3 words that are drawn from $5, and end with $4, until
 # there are $1 bytes. The words are separated by `|`.
@@ -19,12 +20,6 @@ drawn() {
   }'
 }
 
-# Prints the size of a source's archive.
-packed_size() {
-  "$PROGRAM" pack "$1" "$1.kpk" 2> "$1.report"
-  wc -c < "$1.kpk"
-}
-
 # Takes a name, and then what `drawn` does. The lines are all drawn alike, so eight times the source
 # should take eight times the bytes. It may be 1% more, since on noise the rate rises by about half
 # of that before it levels off.
@@ -36,7 +31,7 @@ check() {
   start=$(packed_size "$name.start")
   whole=$(packed_size "$name")
   test "$whole" -le "$((8 * start * 101 / 100))" ||
-    { echo "$name: an eighth packed into $start bytes, but the whole into $whole"; exit 1; }
+    fail "$name: an eighth packed into $start bytes, but the whole into $whole"
 }
 
 # The checks run side by side, and all of them are waited for.
@@ -64,4 +59,4 @@ test "$failures" = 0
 
 # Each character of base64 holds six bits, so no packer could get that under 1,425,000 bytes.
 size=$(wc -c < base64.kpk)
-test "$size" -lt 1550000 || { echo "2 MB of base64 packed into $size bytes"; exit 1; }
+test "$size" -lt 1550000 || fail "2 MB of base64 packed into $size bytes"
