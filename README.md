@@ -243,7 +243,7 @@ output or standard error has been sent to, even if you name the stream, as /dev/
   it names just the files that it has replaced.
 - Two runs of `pack --backup` at once leave what they would one after the other. That holds through
   symbolic links too, so long as the folders that the files are really in can be locked.
-- Devices and pipes need no `--force`, and an endless source is refused (test/run.sh).
+- Devices and pipes need no `--force` (test/run.sh), and an endless source is refused (test/max_source.sh).
 - Forged contents with a valid checksum don't crash the decoder.
 
 Damage to several bytes is left to a CRC-32, which misses about one case in four billion. It's no defence
