@@ -7,6 +7,10 @@ import ./tokens { Token }
 //   'x'        a keyword or a symbol
 // One token of lookahead picks the production, and an empty one is taken if no other fits. The
 // coder tries a rule's productions in this order, so the common ones come first.
+//
+// Careful: the `@bind` for a player is earlier than the language's rule, by which its name isn't in
+// scope until its body ends. The coder's predictions go by this one, so moving it would make
+// existing archives unreadable. To find what a name really refers to, use usage.stet.
 const notation = """
   program         = @open declarations @close END
 

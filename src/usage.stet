@@ -1,5 +1,6 @@
 // Works out what each name refers to, and so which declarations nothing needs.
 import ./cutting { Span, span_of }
+import ./grammar { Action, Role }
 import ./lexicon { Lexicon }
 import ./parser { Tree }
 
@@ -7,44 +8,64 @@ import ./parser { Tree }
 // starts, if the source has one in scope. So a built-in name counts as undeclared.
 pub data Use { name: Span, declared_at: Size? }
 
-// The names in scope. They all go in one pool, and `starts` has where each of its members was
-// declared.
-type InScope { names: Lexicon, starts: List<Size> = [] }
+// The point of the walk at which a name comes into scope: the grammar's `@bind`, or the `@close`
+// that leaves this many scopes open.
+type Cue = bind | close(depth: Size)
 
-fn InScope.declare(edit self, name: Span, source: [u8]) {
-  @names.declare(@names.intern(name.text(source)), :local)
-  @starts.push(name.start)
+// A name that has been declared, but isn't in scope yet.
+data Waiting { name: Span, cue: Cue }
+
+// The names in scope all go in one pool, and `starts` has where each of its members was declared.
+type Scopes {
+  names: Lexicon = Lexicon.new(),
+  starts: List<Size> = [],
+  depth: Size = 0,
+  // The innermost declaration is last.
+  waiting: List<Waiting> = [],
+}
+
+fn Scopes.declare(edit self, name: Span, role: Role) {
+  // A player isn't in scope until its body ends, though the grammar binds it before that begins.
+  @waiting.push(Waiting { name, cue: if role == :player { :close(@depth) } else { :bind } })
+}
+
+fn Scopes.act(edit self, action: Action, source: [u8]) {
+  match action {
+    :open => {
+      @names.open_scope()
+      @depth += 1
+    }
+    :close => {
+      @names.close_scope()
+      @starts.truncate(@names.members(:local).size)
+      @depth -= 1
+      @reach(:close(@depth), source)
+    }
+    :bind => @reach(:bind, source)
+  }
+}
+
+// Brings the innermost waiting name into scope, if this is its cue.
+fn Scopes.reach(edit self, cue: Cue, source: [u8]) {
+  if @waiting.last() is some(innermost) and innermost.cue == cue {
+    @names.declare(@names.intern(innermost.name.text(source)), :local)
+    @starts.push(innermost.name.start)
+    _ = @waiting.pop()
+  }
+}
+
+fn Scopes.resolve(edit self, name: Span, source: [u8]) -> Use {
+  position = @names.position(:local, @names.intern(name.text(source)))
+  Use { name, declared_at: position.map(it => @starts[it]) }
 }
 
 pub fn find_uses(tree: Tree) -> List<Use> {
-  var uses = List<Use>(), in_scope = InScope { names: Lexicon.new() }, unbound: Span? = none
-
-  // The grammar binds a player's name before its body, and archives depend on that. But the name
-  // isn't in scope until the body ends, so each open scope keeps the player that it's the body of.
-  var player: Span? = none, owners = List<Span?>()
+  var uses = List<Use>(), scopes = Scopes {}
   tree.visit((step, next) => match step {
-    :identifier(:use) => {
-      name = span_of(tree.leaves[next])
-      position = in_scope.names.position(:local, in_scope.names.intern(name.text(tree.source)))
-      uses.push(Use { name, declared_at: position.map(it => in_scope.starts[it]) })
-    }
+    :identifier(:use) => uses.push(scopes.resolve(span_of(tree.leaves[next]), tree.source))
     :identifier(:field | :event) | :token(_) | :rule(_) => {}
-    :identifier(:player) => player = span_of(tree.leaves[next])
-    :identifier(_) => unbound = span_of(tree.leaves[next])
-    :action(:bind) => if player is none {
-      name = unbound.take() else panic("the grammar binds only what it has declared")
-      in_scope.declare(name, tree.source)
-    }
-    :action(:open) => {
-      in_scope.names.open_scope()
-      owners.push(player.take())
-    }
-    :action(:close) => {
-      in_scope.names.close_scope()
-      in_scope.starts.truncate(in_scope.names.members(:local).size)
-      owner = owners.pop() else panic("the grammar closes only what it has opened")
-      if owner is some(name) { in_scope.declare(name, tree.source) }
-    }
+    :identifier(role) => scopes.declare(span_of(tree.leaves[next]), role)
+    :action(action) => scopes.act(action, tree.source)
   })
 
   uses
