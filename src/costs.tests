@@ -1,4 +1,4 @@
-import ./cutting { Span }
+import ./spans { Span }
 
 fn size_by_pack(source: [u8], cuts: [Span]) -> Int {
   archive.pack(cutting.without_all(source, cuts)).archive.size

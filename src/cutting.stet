@@ -1,13 +1,6 @@
 // Takes declarations and comments out of a source, as their author would.
-import ./lexer { Lexeme }
+import ./spans { Span }
 import ./syntax_error { byte_order_mark }
-
-// A stretch of the source.
-pub data Span { start: Size, end: Size }
-
-pub fn span_of(leaf: Lexeme) -> Span { Span { start: leaf.start, end: leaf.end } }
-pub fn Span.text(self, source: [u8]) -> [u8] { source[@start..@end] }
-pub fn Span.contains(self, other: Span) -> Bool { @start <= other.start and other.end <= @end }
 
 const blanks = ascii_set(" \t")
 

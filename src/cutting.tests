@@ -1,7 +1,9 @@
 import random
 import ./items
+import ./lexer
 import ./parser
 import ./samples
+import ./spans { span_of }
 
 // Cuts the items that are marked out by `<` and `>`, which may nest.
 fn cut_marked(marked: Str) -> Text {

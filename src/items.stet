@@ -1,7 +1,8 @@
 // Finds the things that an entrant could cut: the declarations and the comments.
-import ./cutting { Span, span_of }
+import ./cutting
 import ./lexer
 import ./parser { Tree }
+import ./spans { Span, span_of }
 import ./tokens { Token }
 import ./usage { Usage, Use }
 

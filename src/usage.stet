@@ -1,8 +1,8 @@
 // Works out what each name refers to, and so which declarations nothing needs.
-import ./cutting { Span, span_of }
 import ./grammar { Action, Role }
 import ./lexicon { Lexicon }
 import ./parser { Tree }
+import ./spans { Span, span_of }
 
 // A name that's read, called or assigned to. `declared_at` is where the name that it refers to
 // starts, if the source has one in scope. So a built-in name counts as undeclared.

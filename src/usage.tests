@@ -1,4 +1,5 @@
 import random
+import ./cutting
 import ./items
 import ./parser
 import ./samples
