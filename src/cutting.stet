@@ -2,6 +2,7 @@
 import ./spans { Span }
 import ./syntax_error { byte_order_mark }
 
+// The spacing within a line, which leaves out line ends.
 const blanks = ascii_set(" \t")
 
 // Whether only blanks come before `at` on its line.

@@ -48,7 +48,7 @@ test cut_marked {
   "<a <b <c>> <d>>\n<e>\nf" => "f"
 }
 
-// A model of one cut, in the ticket's words.
+// A model of one cut, which follows the three rules under "What to cut" in README.md.
 fn modeled_cut(source: [u8], item: Span) -> List<u8> {
   first_line = if source.starts_with("\u{feff}") { 3 } else { 0 }
   line_start = source[..item.start].find_last('\n').map(it => it + 1) else first_line

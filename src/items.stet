@@ -95,16 +95,15 @@ pub fn Item.label(self, source: [u8]) -> Text {
 }
 
 const excerpt_chars = 40
-const spacing = ascii_set(" \t\r\n")
 
 // Returns the start of a comment, on one line, with nothing that could upset a terminal.
 fn excerpt(comment: [u8]) -> Text {
   var shown = "", at = 0
   for _ in 0..excerpt_chars {
     if at == comment.size { break }
-    if spacing.has(comment[at]) {
+    if lexer.spacing_bytes.has(comment[at]) {
       shown.push(' ')
-      at = comment.skip(at, spacing)
+      at = comment.skip(at, lexer.spacing_bytes)
     } else {
       (char, size) = comment.decode_char(at) else ('?', 1)
       shown.push_char(if Int(char) is 0..=0x1f | 0x7f..=0x9f { '?' } else { char })

@@ -7,11 +7,11 @@ import ./tokens { Token }
 // A token, and where its text is. The gap before it runs from the end of the previous token.
 pub data Lexeme { token: Token, start: Size, end: Size }
 
-const blanks = ascii_set(" \t\r\n")
+pub const spacing_bytes = ascii_set(" \t\r\n")
 const digits = ascii_set("0123456789")
 const name_bytes = ascii_set_where(byte => byte.is_letter() or byte.is_digit() or byte == '_')
 
-// Where the next token has to begin: past any byte-order mark, blanks and whole comments.
+// Where the next token has to begin: past any byte-order mark, spacing and whole comments.
 pub spec fn token_start(source: [u8], from: Int) -> Int {
   require 0 <= from <= source.size
   claim from <= result <= source.size
@@ -32,7 +32,7 @@ spec fn past_spacing(source: [u8], at: Int) -> Int {
   past_spacing(source, at + size)
 }
 
-// Whether the text, taken by itself, has only blanks, byte-order marks and whole comments.
+// Whether the text, taken by itself, has only spacing, byte-order marks and whole comments.
 pub spec fn is_gap(text: [u8]) -> Bool {
   decreases text.size
 
@@ -166,8 +166,8 @@ fn gap_end(source: [u8], from: Size) -> Size {
   loop {
     invariant at <= source.size and past_spacing(source, at) == token_start(source, from)
 
-    proof blanks_are_spacing(source, at)
-    at = source.skip(at, blanks)
+    proof skips_only_spacing(source, at)
+    at = source.skip(at, spacing_bytes)
     at += comment_size(source[at..]) else break
   }
 

@@ -16,7 +16,7 @@ import ./inputs { Refusal }
 import ./outputs { CannotWrite, Output, loses_nothing }
 import ./parser
 import ./report
-import ./saving
+import ./storing
 
 table Exit   | code: u8 {
   done       | 0
@@ -84,7 +84,7 @@ fn run(command: Command) -> Exit {
       output = Output(file)
       output.check_isnt_input(input)
       entry = inputs.packed(input, inputs.read_source(input, bound))
-      saving.save_entry(input, output, entry, forcing, backing_up)
+      storing.save_entry(input, output, entry, forcing, backing_up)
       (text, exit) = judge(entry, contest)
       io.print_error(text)  // The archive may be going to standard output.
       exit
@@ -131,7 +131,7 @@ fn main() -> u8 {
     or cli.read<Command> failed _
     or any cli.read<Command>(_, _, _, _, _) returned command {
       match command {
-        :pack(_, _, contest, _, _, _) => any saving.save_entry(_, _, entry, _, _) returned _ {
+        :pack(_, _, contest, _, _, _) => any storing.save_entry(_, _, entry, _, _) returned _ {
           result == code_for(entry.archive.size, contest)
         }
         :unpack(_, _, _, _) => result == 0 and outputs.write_source returned _
@@ -157,7 +157,7 @@ fn main() -> u8 {
     or cli.read<Command> failed _
     or io.is_same_file returned true
     or has_io_failed()
-    or saving.save_entry failed _
+    or storing.save_entry failed _
     or has_kept_output()
 
   command = cli.read<Command>("kickpack") catch e { return cli.report(e) }
@@ -175,8 +175,8 @@ fn main() -> u8 {
 // The rest are the claims about the whole program, which can only go in this file.
 
 // All that `pack` saves is the archive of its input, in the file that was named for that, and with
-// the options that were given. The claims in saving.stet say what it may replace.
-claim before saving.save_entry(input, output, entry, forcing, backing_up) {
+// the options that were given. The claims in storing.stet say what it may replace.
+claim before storing.save_entry(input, output, entry, forcing, backing_up) {
   any cli.read<Command>(_, _, _, _, _) returned :pack(from, to, _, force, backup, _) {
     (input, forcing, backing_up) == (from, force, backup)
       and stands_for(output, to)
@@ -213,11 +213,11 @@ claim before outputs.write_source(_, source) { is_allowed(source.size) }
 // Nothing is written in any other way, or for a source or an archive that's refused.
 claim before io.save_or_print(_, _) { archive.unpack returned _ }
 claim never uses io.save_or_print except [outputs.write_source]
-claim never uses saving.save_archive except [saving.save_entry]
-claim never uses io.save except [saving.save_archive]
-claim never uses io.copy_file except [saving.save_archive]
-claim never uses file_changes.save_by_writer except [saving.save_archive]
-claim never uses io.Folder.lock except [saving.save_entry]
+claim never uses storing.save_archive except [storing.save_entry]
+claim never uses io.save except [storing.save_archive]
+claim never uses io.copy_file except [storing.save_archive]
+claim never uses file_changes.save_by_writer except [storing.save_archive]
+claim never uses io.Folder.lock except [storing.save_entry]
 
 claim never uses files except [
   io.read,

@@ -19,7 +19,7 @@ inline fn Clues.guesses_that(self, test: fn(WordId) -> Bool) -> [Guess; 2] {
 }
 
 // How a word has been used. `count` starts again when the name is declared again.
-data Usage { count: Size = 0, time: Size = 0, site: Int = 0 }
+data History { count: Size = 0, time: Size = 0, site: Int = 0 }
 
 // A word that's on offer. `sources` has a bit for each thing that suggested it.
 data Candidate { word: WordId, sources: Int }
@@ -30,7 +30,7 @@ const follower_bits = 16
 
 pub type Namer {
   pub lexicon: Lexicon = Lexicon.new(),
-  usages: List<Usage> = [],
+  histories: List<History> = [],
   // How many words have been coded.
   time: Size = 0,
   followers: List<u32> = List.filled(1 << follower_bits, 0),
@@ -87,7 +87,7 @@ pub fn Namer.code(
 // Brings a name into scope, as one that hasn't been used yet.
 pub fn Namer.declare(edit self, word: WordId, pool: Pool) {
   @lexicon.declare(word, pool)
-  @usages[word].count = 0
+  @histories[word].count = 0
 }
 
 fn Namer.find_member(self, pool: Pool, text: [u8]) -> WordId? {
@@ -218,9 +218,11 @@ fn Namer.candidate_contexts(
   rank: Size,
 ) -> [Int; clue_count + 5] {
   word = hash([Int(pool), candidate.word])
-  usage = @usages.get(candidate.word) else Usage {}  // A built-in name may never have been used.
-  age = u64(@time - usage.time).bit_width()
-  uses = min(usage.count, 4)
+
+  // A built-in name may never have been used.
+  history = @histories.get(candidate.word) else History {}
+  age = u64(@time - history.time).bit_width()
+  uses = min(history.count, 4)
   is_bound = Int(@lexicon.binding(candidate.word) is not none)
   left = min(@lexicon.members(pool).size - rank, 8)
 
@@ -230,7 +232,7 @@ fn Namer.candidate_contexts(
     hash([word, uses, is_bound]),
     hash([Int(pool), rank, candidate.sources, left]),
     hash([Int(pool), age, uses, is_bound, Int(candidate.sources > 0)]),
-    hash([Int(pool), clues.site, usage.site, uses]),
+    hash([Int(pool), clues.site, history.site, uses]),
     hash([Int(pool), clues.site, min(age, 6), min(rank, 3), is_bound]),
   ])
   contexts
@@ -283,7 +285,7 @@ fn Namer.remember(edit self, pool: Pool, clues: Clues, word: WordId) {
 
   @lexicon.touch(pool, word)
   for index in 0..follower_contexts { @followers[follower_slot(pool, clues, index)] = u32(word) }
-  @usages.grow_to(word + 1, Usage {})
+  @histories.grow_to(word + 1, History {})
   @time += 1
-  @usages[word] = Usage { count: @usages[word].count + 1, time: @time, site: clues.site }
+  @histories[word] = History { count: @histories[word].count + 1, time: @time, site: clues.site }
 }

@@ -1,12 +1,12 @@
 // Facts about gaps.
 part of lexer
 
-proof fn blanks_are_spacing(source: [u8], at: Int) {
+proof fn skips_only_spacing(source: [u8], at: Int) {
   require 0 <= at <= source.size
   decreases source.size - at
-  claim past_spacing(source, at) == past_spacing(source, source.skip(at, blanks))
+  claim past_spacing(source, at) == past_spacing(source, source.skip(at, spacing_bytes))
 
-  if at < source.size { blanks_are_spacing(source, at + 1) }
+  if at < source.size { skips_only_spacing(source, at + 1) }
 }
 
 // What's skipped before a token is still a gap when it's cut out of the source.
