@@ -93,10 +93,21 @@ const whole_byte = 15
 // The nibbles of a symbol's code, or of the start of one, after a leading 1.
 pub type Code = Int where 1 <= it < 0x2000
 
+// The start of the codes in the first group. The second group's follows, and then a whole byte's.
+const first_group = 0x10 + commonest.size
+
+// A nibble is a code's first, or a place in one of the groups, or a half of a whole byte.
+pub const nibble_kinds = 1 + groups.size + 1
+
+// Returns which of those follows `start`, counting from 0.
+pub fn nibble_kind(start: Code) -> Int {
+  if start == 1 { 0 } else { 1 + min(start - first_group, groups.size) }
+}
+
 fn find_code(symbol: u8) -> Code {
   if commonest.find(symbol) is some(place) { return 0x10 + place }
   for index, group in groups {
-    if group.find(symbol) is some(place) { return (0x10 + commonest.size + index) * 16 + place }
+    if group.find(symbol) is some(place) { return (first_group + index) * 16 + place }
   }
 
   (0x10 + whole_byte) * 256 + symbol
@@ -114,9 +125,7 @@ pub fn next_nibble(symbol: u8, start: Code) -> Int? {
 // Returns none if the code is incomplete.
 pub fn symbol_for(code: Code) -> u8? {
   if code < 0x100 { return commonest.get(code - 0x10) }
-  if code < 0x1000 {
-    return (try groups.get(code / 16 - 0x10 - commonest.size))[code % 16]
-  }
+  if code < 0x1000 { return (try groups.get(code / 16 - first_group))[code % 16] }
 
   u8(code % 256)
 }

@@ -174,6 +174,11 @@ fn Codec.code_node(edit self, place: Place, rule: Rule, actual: Int?) -> Size {
   choice
 }
 
+// Repeats guesses an answer only from an earlier one to the same question. Where a name is used,
+// one place asks both for a choice of pool and for the word, so each place has two numbers.
+fn choice_question(place: Place) -> u32 { u32(2 * place) }
+fn word_question(place: Place) -> u32 { u32(2 * place + 1) }
+
 fn Codec.code_choice(
   edit self,
   place: Place,
@@ -186,7 +191,7 @@ fn Codec.code_choice(
 
   contexts = @trail.node_contexts(place)
   @channel.prefetch(@mixer, contexts)
-  guesses = @repeats.ask(u32(2 * place), @trail.repeat_keys())
+  guesses = @repeats.ask(choice_question(place), @trail.repeat_keys())
   choice =
     @channel.code_choice(edit @mixer, Question { part, kind, contexts, guesses }, count, actual)
   @repeats.tell(u32(choice))
@@ -276,7 +281,7 @@ fn Codec.code_word(edit self, place: Place, token: Token, pool: Pool, actual: Le
     succeeds and @page.text == old @page.text + leaf.text
   }
 
-  guesses = @repeats.ask(u32(2 * place + 1), @trail.repeat_keys())
+  guesses = @repeats.ask(word_question(place), @trail.repeat_keys())
   clues = @trail.clues(place, guesses)
   word = @namer.code(edit @channel, edit @speller, pool, clues, @page.room(), actual?.text)
   @repeats.tell(u32(word))

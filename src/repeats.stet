@@ -1,6 +1,6 @@
 // Guesses answers by following an earlier stretch of the program that looks like this one. People
 // copy code and then change a name or a number, so a wrong guess doesn't end the match.
-import ./channel { Guess, Strength, hash }
+import ./channel { Guess, Strength, hash, max_strength }
 
 data Event { question: u32, answer: u32 }
 
@@ -56,9 +56,24 @@ fn Repeats.better_match(self, current: Match?, earlier: Size) -> Match? {
   Match { next: earlier, length }
 }
 
+// A strength is only a label for matches that are about as reliable as each other, and the mixer
+// learns what each is worth. They come in three bands, by how many of the last eight guesses were
+// wrong. These are the lowest of each, and within a band, a longer match is stronger. All the
+// numbers are part of the format.
+const after_several_misses = 1
+const after_one_miss = 4
+const after_no_miss = 7
+
 fn Match.strength(self) -> Strength {
-  if @misses == 0 { return 7 + min(u64(@length * @length / 8).bit_width(), 8) }
-  if @misses.count_ones() > 1 { 1 + min(@length, 2) } else { 4 + min(@length / 2, 2) }
+  if @misses == 0 {
+    // Squaring gives two steps each time that the length doubles, from 3 right answers up to 32.
+    steps = u64(@length * @length / 8).bit_width()
+    after_no_miss + min(steps, max_strength - after_no_miss)
+  } else if @misses.count_ones() == 1 {
+    after_one_miss + min(@length / 2, 2)  // It's been right 0 or 1, 2 or 3, or more times since.
+  } else {
+    after_several_misses + min(@length, 2)  // It's been right 0, 1 or more times since the last.
+  }
 }
 
 // Records the answer to the last question.

@@ -196,6 +196,7 @@ fn Page.indentation_so_far(self) -> Int {
   if extra <= 0 { extra.sign() } else { max(extra - @habits.step + 2, 1) }
 }
 
+// Each context catches one habit of layout. Their values and their order are part of the format.
 fn Page.contexts(
   self,
   next: Token,
@@ -205,23 +206,33 @@ fn Page.contexts(
 ) -> [Int; 8] {
   bracket = @bracket()
   column = @column()
+
+  // `shape` sums up the gap so far, and `here` adds how far its indentation or its run has got.
   shape = hash([progress.summary(), Int(@is_indenting)])
   offset = if @is_indenting { @indentation_so_far() } else { progress.run }
   here = hash([shape, offset])
   pair = hash([Int(@previous), Int(next)])
   [
+    // What's inside a bracket is indented, but the bracket that closes it isn't.
     hash([here, Int(next.closes_bracket()), Int(bracket.token)]),
+    // Two tokens are spaced as they were the last time.
     hash([here, pair, last_gap]),
+    // Spacing follows the grammar and the depth, as blank lines between declarations do.
     hash([here, Int(@previous), setting.broad, min(@brackets.size, 3)]),
+    // If a line was broken inside this bracket, the next item is likely to start one too.
     hash([here, pair, bracket.last_break]),
+    // A line is wrapped once it's long.
     hash([here, Int(@previous), column / 8]),
+    // A line is indented by some amount from the one before.
     hash([shape, pair, if @is_indenting { column - @indentation } else { progress.run }]),
+    // A new line lines up with the open bracket, and a trailing comment with the last one.
     hash([
       shape,
       Int(bracket.token),
       (column - if @is_indenting { bracket.column } else { @comment_column }).clamp(-2, 2),
       Int(@previous),
     ]),
+    // A token lines up with the last of its kind, as in a column of `=`.
     hash([
       shape,
       Int(next),

@@ -28,7 +28,7 @@ pub type Speller {
 }
 
 pub fn Speller.new() -> Speller {
-  Speller { mixers: Style.all.map(_ => Mixer.new("spelling", 4)) }
+  Speller { mixers: Style.all.map(_ => Mixer.new("spelling", alphabet.nibble_kinds)) }
 }
 
 // Codes a text of at most `max_size` bytes.
@@ -143,8 +143,7 @@ fn Speller.code_symbol(
       guesses[i] = Guess { ..guess, answer }
     }
 
-    // There are weights for a first nibble, for each of the two groups, and for a whole byte.
-    kind = if code == 1 { 0 } else { min(code - 0x1c, 3) }
+    kind = alphabet.nibble_kind(code)  // Each kind of nibble has its own weights.
     question = Question { part: style.part, kind, contexts: keyed, guesses }
     nibble = if actual is some(symbol) { alphabet.next_nibble(symbol, code) } else { none }
     code = code * 16 + channel.code_nibble(edit @mixers[Int(style)], question, nibble)
