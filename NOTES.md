@@ -57,6 +57,8 @@ None.
 - An output named /dev/stdout, /dev/stderr, /dev/fd/1 or /dev/fd/2 is that stream, and needs no `--force`
   even if it has been sent to a file. Any other name for that file is checked as usual.
 - An empty output is replaced even if it can't be read.
+- Only `pack --backup` says what a late failure may have replaced. If the last sync fails in `unpack` or a
+  plain `pack`, that exits with 2 though the output has been replaced.
 - `unpack` can write to a named pipe. `pack` refuses one with exit code 2, but takes /dev/stdout.
 - A source of only spacing, comments or a byte-order mark isn't empty. If an empty source is refused, that's
   said before anything else that's wrong with what ARCHIVE or its backup holds.

@@ -1,19 +1,17 @@
 # kickpack
 
-Packs a robot-football team's program to fit a contest's size limit, and keeps every comment. It parses
-the source, and codes the syntax tree with an adaptive arithmetic coder. Unpacking gives back the same
-bytes.
+kickpack is for entrants in a robot-football contest who have to fit their team's program under a size limit,
+and would like to keep their comments. It packs a program that's written in Kick, the contest's language, and
+says where the bytes went and whether the entry fits. Unpacking gives back exactly the same file.
+
+## Packing an entry
+
+From the top of this project, build the program, and pack the example team for a limit of 1,024 bytes:
 
     stet build -o tmp/kickpack
-
     tmp/kickpack pack examples/harbour.kick tmp/entry.kpk --limit 1024
-    tmp/kickpack pack examples/harbour.kick tmp/entry.kpk --backup  # keeps a different entry
-    tmp/kickpack unpack tmp/entry.kpk tmp/restored.kick    # with no second file, it prints
-    tmp/kickpack report tmp/entry.kpk --limit 1024         # takes a source too, and saves nothing
-    tmp/kickpack costs examples/harbour.kick --limit 512   # says what to cut, and saves nothing
-    tmp/kickpack generate --seed 7 --size 20000 > tmp/team.kick
 
-`report` prints this, and so does `pack`, on standard error:
+That saves the archive as tmp/entry.kpk, and prints this report on standard error:
 
     part       source  packed   share  bits/byte
     syntax        694      83   13.4%       0.96
@@ -27,52 +25,38 @@ bytes.
     Coding by byte frequencies would take 2,523 bytes.
     The entry fits, with 403 bytes to spare.
 
-| Exit code | Meaning |
+To get the source back, unpack the archive. `cmp` prints nothing, because the two files are the same.
+
+    tmp/kickpack unpack tmp/entry.kpk tmp/restored.kick
+    cmp examples/harbour.kick tmp/restored.kick
+
+## The commands
+
+| Command | What it does |
 |-|-|
-| 0 | Done, and within the limit if there is one |
-| 1 | The source won't parse, as in ``bad.kick:2:11: expected `)`, but found `;` ``, or is over `--max-source`, or the archive is refused |
-| 2 | The command line is wrong, a file can't be read or written, or the output or its backup needs `--force` |
-| 3 | The entry is over the limit. `pack` still writes it |
+| `pack SOURCE ARCHIVE` | It packs a source, and reports on it. |
+| `unpack ARCHIVE [SOURCE]` | It restores a source, or prints it if you name no second file. |
+| `report FILE` | It prints the report for a source or an archive, and saves nothing. |
+| `costs SOURCE` | It says what you could cut, and saves nothing. |
+| `generate` | It prints a made-up team. `--seed` chooses which, and `--size` how large. |
 
-If the output is an ordinary file that isn't empty, or a link to one, `pack` replaces it only if it begins
-with an archive's first byte, and `unpack` only if it already holds exactly the source. `--force` replaces
-any file but the input.
+`pack`, `report` and `costs` take the contest's `--limit`. Give a command `--help` to see all its options.
 
-A pipe that fails usually gives `pack` a source of no bytes. So without `--force`, an empty source never changes
-an ordinary file that isn't empty: `pack` says so, and exits with 2. **A source that's cut short but still parses
-can't be detected,** and is packed as it stands.
-
-`pack`, `unpack`, `report` and `costs` refuse a source of more than `--max-source BYTES`, by default
-20,000,000. An archive that declares a larger source is refused before any of it is decoded, unless it's
-damaged, which is reported first. The archive's own size isn't bounded. Raise the option to pack or open
-something larger, but sources of gigabytes aren't supported: they may exhaust memory, or crash the models.
-
-## Going back one step
-
-`pack --backup` keeps what ARCHIVE held before replacing it. `out/entry.kpk` is kept as `out/entry.bak`, and
-`entry` as `entry.bak`. To go back, copy that over ARCHIVE, or unpack it.
-
-- A new backup replaces the earlier one. That needs `--force` only if the file there isn't an archive, or
-  can't be read to find out.
-- If ARCHIVE already holds the new archive, or is missing, empty, a device or a standard stream, no backup is
-  made, and the earlier one stays.
-- If ARCHIVE is damaged and the earlier backup is sound, `pack` exits with 2 and changes nothing. Pack without
-  `--backup` to keep that backup, or give `--force` to replace it. "Sound" means that the header, length and
-  checksum are right, in either version of the format. To tell, `pack` may read both whole, but decodes neither.
-- `e` and `e.kpk` share e.bak, so packing one with `--backup` loses the other's step back.
-- If ARCHIVE is a link, the backup is named after the link, and holds the bytes that it led to.
-- Two runs of `pack --backup` that reach one file take turns, whatever symbolic links they go through. A `pack`
-  without `--backup` doesn't wait.
-- If ARCHIVE can't be read, or either file may not be written or has no room, `pack` names that file, exits
-  with 2 and leaves both as they were.
-- If the disk fails once both have been written out, `pack` exits with 2 and adds which of them "may already
-  have been replaced". Your previous entry is then in one of the two.
+| Exit code | What it means |
+|-|-|
+| 0 | The job is done, and the entry is within the limit if you gave one. |
+| 1 | The input is refused. It's a damaged archive, or a source that's too large or won't parse, as in ``bad.kick:2:11: expected `)`, but found `;` ``. |
+| 2 | The command line is wrong, a file can't be read or written, or a file needs `--force` to be replaced. |
+| 3 | The entry is over the limit. `pack` still writes it. |
 
 ## What to cut
 
-`costs` lists what each declaration of the file or of a player, and each comment, would save if it alone
-were cut. `//` comments that stand alone on consecutive lines are one item. With
-`--only comments --top 3 --limit 512`, it prints this and exits with 3:
+If your entry doesn't fit, `costs` lists what each item would save if it alone were cut. An item is a comment,
+or a declaration of the file or of a player. `//` comments that stand alone on consecutive lines are one item.
+
+    tmp/kickpack costs examples/harbour.kick --only comments --top 3 --limit 512
+
+That prints this, and exits with 3:
 
     examples/harbour.kick:1-5: saves 82: // Harbour Town Dockers, entry for the s
     examples/harbour.kick:52-53: saves 31: /* Shoot if it's on, pass if it isn't, a
@@ -95,8 +79,44 @@ the last line gives the size with all of them cut. To get those sizes, cut as `c
 
 Keep any byte-order mark, and cut several items from the last to the first.
 
-Each listed item takes about half as long as `pack`. So the top 20 take 0.5 s for the example, and a minute
-for 3 MB. For a team of 20 MB, `--top 1` takes a minute and 465 MB.
+## Going back one step
+
+`pack --backup` keeps what ARCHIVE held before replacing it. `out/entry.kpk` is kept as `out/entry.bak`, and
+`entry` as `entry.bak`. To go back, copy the backup over ARCHIVE, or unpack it.
+
+- A new backup replaces the earlier one. **`e` and `e.kpk` share e.bak,** so packing one of them with `--backup`
+  loses the other's step back.
+- If ARCHIVE already holds the new archive, or is missing, empty, a device or a standard stream, no backup is
+  made, and the earlier one stays.
+- If ARCHIVE is a link, the backup is named after the link, and holds the bytes that it led to.
+- Two runs of `pack --backup` that reach one file take turns, whatever symbolic links they go through, unless
+  its folder can't be locked. A `pack` without `--backup` doesn't wait.
+- If ARCHIVE can't be read, or either file may not be written or has no room, `pack` names that file and
+  leaves both as they were. But nothing is put back after a failure that comes once a file has been replaced.
+  The message then says which of them "may already have been replaced", and your previous entry is in one of
+  the two.
+
+## Which files are replaced
+
+A command writes only the output that you name and its backup, and refuses if either is its input.
+It saves a file whole or not at all. Devices, pipes and empty files need no `--force`. For any other file, or a
+link to one, these rules hold unless you give `--force`:
+
+- `pack` replaces it, as ARCHIVE or as the backup, only if it begins with an archive's first byte.
+- `unpack` replaces it only if it already holds exactly the source.
+- A source of no bytes never changes it, since that's what a pipe usually gives when it fails.
+- A sound backup isn't replaced by a damaged ARCHIVE. To keep that backup, pack without `--backup`.
+- A file that can't be read, to find out what it holds, isn't replaced.
+
+An archive is sound if its header, length and checksum are right, in either version of the format. To tell,
+`pack` may read both files whole, but it decodes neither.
+
+These rules have three limits:
+- **A source that's cut short but still parses can't be detected,** and is packed as it stands.
+- They go by what a file held when the command looked. Whatever is saved there between that look and the
+  write can be lost, even with `--backup`.
+- They don't protect a file that standard output or standard error has been sent to, even if you name the
+  stream, as /dev/stdout. So `unpack entry.kpk >> entry.kpk` spoils its input.
 
 ## The language, Kick
 
@@ -116,11 +136,41 @@ for 3 MB. For a team of 20 MB, `--top 1` takes a minute and 465 MB.
 A file holds `team`, `const`, `let`, `fn`, `on` and `player` declarations, and a player holds more of
 them. A block has `let`, `const`, `fn`, `if`/`else`, `while`, `for x in`, `return`, `break`, `continue`,
 calls, assignments and inner blocks. A name is in scope from the end of its declaration, or a function
-from its name, to the end of the block or player, and may hide any other. Comments are `//` and `/* */`.
-A lone CR doesn't end a `//` comment, so in a file whose lines end that way, one takes the rest of the file.
+from its name, to the end of the block or player, and may hide any other.
+
+Comments are `//` and `/* */`. **A lone CR doesn't end a `//` comment,** so if your lines end that way, the
+first such comment takes the rest of the file.
+
 The whole grammar is at the top of src/grammar.stet, and examples/harbour.kick is a full team.
 
-## How it packs
+## Sizes, times and memory
+
+| Source | Bytes | Byte frequencies | bzip2 -9 | kickpack | Pack | Unpack |
+|-|-:|-:|-:|-:|-:|-:|
+| examples/harbour.kick | 4,471 | 2,523 | 1,639 | 621 | 0.07 s | 0.03 s |
+| `generate --size 20000` | 20,132 | 12,835 | 4,511 | 2,382 | 0.09 s | 0.05 s |
+| `generate --size 3000000` | 3,000,160 | 1,913,783 | 347,341 | 210,631 | 7 s | 3.5 s |
+
+The times are on one core of a shared Xeon, and the largest took 120 MB. The example and the generator have
+the same author as the sample that the models learn from, and generated teams are repetitive, so expect other
+people's code to pack less tightly. Source that's hard to predict is slower too: 2 MB of names in random order
+takes 25 s.
+
+Each item that `costs` lists takes about half as long as `pack`. So the top 20 take 0.5 s for the example, and
+a minute for 3 MB. For a team of 20 MB, `--top 1` takes a minute and 465 MB.
+
+`pack`, `unpack`, `report` and `costs` refuse a source of more than `--max-source BYTES`, which is 20,000,000
+by default. An archive that declares a larger source is refused before any of it is decoded, unless it's
+damaged, which is reported first. The archive itself is read whole, however large it is.
+
+At that default, a generated team takes 27 s to pack and 14 s to open, in 285 MB. Deep nesting takes far more
+memory: 20 MB of nothing but brackets needs 2.9 GB. So if you open other people's entries, set the option to
+the largest source that you expect. You can raise it too, but sources of gigabytes aren't supported: they may
+exhaust memory, or crash the models.
+
+## How it works
+
+kickpack parses the source, and codes the syntax tree with an adaptive arithmetic coder.
 
 | Part | Predicted from | In src/ |
 |-|-|-|
@@ -131,120 +181,84 @@ The whole grammar is at the top of src/grammar.stet, and examples/harbour.kick i
 
 The predictions are mixed in channel.stet. All the models first learn from src/primer.kick, a sample team
 that's built in, so a short entry doesn't start from nothing. container.stet describes the archive,
-and versions.stet the versions of its format. `costs` is in costs.stet, with items, usage and cutting.
+and versions.stet the versions of its format.
 
-| Source | Bytes | Byte frequencies | bzip2 -9 | kickpack | Pack | Unpack |
-|-|-:|-:|-:|-:|-:|-:|
-| examples/harbour.kick | 4,471 | 2,523 | 1,639 | 621 | 0.07 s | 0.03 s |
-| `generate --size 20000` | 20,132 | 12,835 | 4,511 | 2,382 | 0.09 s | 0.05 s |
-| `generate --size 3000000` | 3,000,160 | 1,913,783 | 347,341 | 210,631 | 7 s | 3.5 s |
+main.stet runs the commands that command_line.stet declares. Files are read in inputs.stet, and protected in
+outputs.stet. `pack` saves its archive in storing.stet, with backups and locking. `costs` is in costs.stet,
+with items, usage and cutting. Before you commit a change, run `stet prove --thorough`, and then
+`stet test --thorough --scripts`. NOTES.md has the rules that it has to keep.
 
-The times are on one core of a shared Xeon, and the largest took 120 MB. The example and the generator
-have the same author as the primer, and generated teams are repetitive, so expect other people's code to
-pack less tightly. Source that's hard to predict is slower too: 2 MB of names in random order takes 25 s.
+## What's proved, and what's only tested
 
-At the default `--max-source`, a generated team takes 27 s to pack and 14 s to open, in 285 MB. Deep nesting
-takes far more memory: 20 MB of nothing but brackets needs 2.9 GB. If you open other people's entries, set
-the option to the largest source that you expect.
+### Proved
 
-## What's proved, and what isn't
+**Each stage of the round trip is proved, but not the trip as a whole.**
+- No source crashes the parser. Its tree holds the whole source, as tokens that the grammar derives, with only
+  spacing and whole comments between them.
+- From what it writes, the encoder rebuilds exactly the source that was parsed. On the way, folding case loses
+  nothing, and a name is bound to its latest declaration in a scope that's open.
+- Given the encoder's predictions, the arithmetic decoder reads back any series of bits.
+- The container gives back what was put in it, and no input can crash the code that opens it.
 
-The exact round trip is proved stage by stage, but not as a whole. So it's also **checked on every run**:
-`pack` unpacks its own archive and compares that with the source before it writes anything, which is why
-it takes twice as long. If they differed, it would crash and leave your files alone.
+**Bad input is refused.**
+- A syntax error's line and column point to the start of what it complains of.
+- An archive that's cut short anywhere, or has any one byte changed, isn't opened.
+- No source over `--max-source` is parsed, decoded or written by `unpack`, and an archive that declares one is
+  refused. Whatever an archive really holds, the source that's rebuilt never grows past the size that it declares.
 
-### The round trip
+**Your files are protected.**
+- `pack` saves only the archive of its input, and `unpack` writes only the source in its input.
+- No command changes any file but its output and the backup, and it first checks that neither is the input.
+- The five rules about `--force` under "Which files are replaced" hold, within the limits given there.
+- `pack --backup` copies ARCHIVE before replacing it, except where "Going back one step" says that no backup is
+  made. It does that only once the new entry has been written out and synced.
+- The copy is never of an empty file or of the new archive, and never goes to a device, or to ARCHIVE itself
+  through a symbolic link. Without `--backup`, nothing is copied or locked.
 
-| Stage | Proved | Where the proof stops |
-|-|-|-|
-| Parsing | No source crashes the parser. A tree's tokens and gaps are the whole source, a gap has only spacing and whole comments, and the grammar derives those tokens. | That every valid team is accepted is only tested. |
-| Case | Any bytes come back from having their case folded, and each symbol from its nibbles. | |
-| Scopes | The lexicon binds a name to its latest declaration in an open scope, and closing a scope uncovers what it hid. A used name is always in the pool that's coded for it. | That scopes open and close where the language says is only tested. |
-| Encoding | The source that the encoder rebuilds from its choices, names, comments and spacing is exactly the one that was parsed. It never finds a tree garbled or a gap unknown, and always has a value to write. | The models' indexes and counts are checked at run time, so a slip there could still crash. |
-| Arithmetic coder | Given the encoder's chances, the decoder reads back any series of bits, and accepts its end. | |
-| Container | The source's size and code come out as they went in, and no input can crash the code that opens it. | |
+**You're told the truth about the limit.**
+- A command exits with 0 or 3 only once its output is written, which for `pack` is the archive and not the
+  report. It chooses 3 exactly when the archive is over the limit, 1 exactly when it refuses its input, and 2
+  only for a wrong command line, or a file that can't be used or needs `--force`.
+- The report and the last line of `costs` say that there are bytes to spare exactly when their size is within
+  the limit that you gave. The report's parts add up to the archive's size.
 
-What's missing is that the decoder's models work out the same chances, and so the same values, as the
-encoder's did. Both run the same code. That they agree is checked on every run, and tested on sources
-drawn from the whole grammar, on shadowed and undeclared names, on deep nesting and on megabytes.
-
-### The other rules
-
-These are proved, except where they say otherwise. Two gaps run through them:
-- The proofs say what a command never does, and what's true when it succeeds. **That it goes ahead when it
-  should is only tested:** that it takes good input up to `--max-source`, and replaces an output or an
-  earlier backup when that's allowed.
-- The wording of messages, and how numbers are printed, are only tested.
-
-**Bad input**
-- A syntax error's line and column point to the start of what it complains of: a token, or a stray byte,
-  comment, string or number. That it's the *first* error in the source is only tested.
-- An archive that's cut short anywhere, or has any one byte changed, is refused. If it's the first byte
-  that's changed, `report` takes the file for a source, and it's only tested that this won't parse.
-
-**Your files**
-- `pack` saves only the archive of its input, and `unpack` writes only the source in its input. The last step
-  of putting that source in a file is only tested.
-- No command changes any file but the output that you named and its backup. It first checks that neither is
-  the input.
-- Without `--force`, `pack` replaces an ordinary file only if it's empty or begins with an archive's first
-  byte, and `unpack` only if it's empty or holds the same source.
-- Without `--force`, an empty source replaces an ordinary file only if that's empty or holds the same archive.
-
-These rules, and those for backups, go by what a file held when the command looked. Whatever is saved there
-between that look and the write can be lost, even with `--backup`. Nor do they protect a file that standard
-output or standard error has been sent to, even if you name the stream, as /dev/stdout.
-
-**Backups**
-- `pack --backup` replaces ARCHIVE only after copying it, unless ARCHIVE is missing, empty, a device or a
-  standard stream, or already holds the new archive. The backup's name, and that the copy has the same
-  bytes, are only tested.
-- The earlier backup is never replaced by an empty file, or by a copy of the new archive.
-- The backup is never written to a device, or to ARCHIVE itself through a symbolic link. Without `--force`,
-  it replaces only a file that's empty or begins with an archive's first byte.
-- Without `--force`, a damaged archive never replaces a sound backup.
-- The backup isn't touched until the new entry has been written out beside ARCHIVE, and synced.
-- Without `--backup`, nothing is copied or locked.
-
-**`--max-source`**
-- No larger source is parsed, decoded or written by `unpack`. An archive that declares one is refused.
-- Whatever an archive really holds, the source that's rebuilt never grows past the size that it declares.
-  It isn't proved that time and memory stay in proportion to that size, and the archive itself is read
-  whole, however large it is.
-
-**Exit codes and the report**
-- A command exits with 0 or 3 only once its output is written. For `pack`, that's the archive and not the
-  report. `pack`, `report` and `costs` choose 3 exactly when the archive is over the limit.
-- It exits with 1 exactly when it refuses its input. It exits with 2 only for a wrong command line, for a
-  file that can't be used, or because the input is good but the output or its backup needs `--force`.
-- The report says that there are bytes to spare exactly when the archive is within the limit that you gave.
-- The packed sizes of its parts add up to the archive's size. How they're split is only tested.
-
-**`costs`**
-- Each size and saving is what `pack` gives for the source after that cut. The last line says that there are
-  bytes to spare exactly when its size is within the limit that you gave.
+**The figures from `costs` are exact.**
+- Each size and saving is what `pack` gives for the source after that cut.
+- Cutting one item takes nothing else but spacing, and never runs its neighbours together.
+- Given what each name refers to, a declaration is marked unused exactly as "What to cut" says.
 - With `--top N`, it lists N items, or all that it finds if that's fewer, and runs the encoder at most N + 3
-  times. Finding, choosing and ordering the items are only tested.
-- Cutting one item takes nothing else but spacing, and never runs its neighbours together. That what's left
-  parses is checked on every run. It's only tested that cuts, alone or together, follow the three rules under
-  "What to cut" and leave every other token and comment as it was.
-- A `fn`, `const` or `let` is marked unused exactly as "What to cut" says, given what each name refers to.
-  Finding what names refer to is only tested, and so is that cutting what's unused doesn't change it.
+  times.
+
+### Checked on every run
+
+It isn't proved that the decoder's models make the same predictions as the encoder's, though both run the same
+code. So `pack` unpacks its own archive and compares that with the source before it writes anything, which is
+why it takes twice as long. The models' indexes and counts are checked as they run too, and `costs` checks that
+each cut leaves a source that parses. If any of these checks failed, the command would crash and leave your
+files alone.
 
 ### Only tested
 
-- Archives of version 1 still open, and the same source still packs to the same bytes of version 2.
-  test/format.sh has an archive for each size of the models' table, and test/large.sh a checksum for 3 MB.
-- The sizes and times achieved, and that packing doesn't get worse as a source goes on (test/steady.sh).
-- Output is saved whole or not at all.
-- After a crash or a failing disk during `pack --backup`, the previous entry is whole in ARCHIVE or in the
-  backup.
-- Without room or the right to write, `pack --backup` changes neither file. Whichever call to the disk fails,
-  it names just the files that it has replaced.
-- Two runs of `pack --backup` at once leave what they would one after the other. That holds through
-  symbolic links too, so long as the folders that the files are really in can be locked.
-- Devices and pipes need no `--force` (test/run.sh), and an endless source is refused (test/max_source.sh).
-- Forged contents with a valid checksum don't crash the decoder.
+The proofs say what a command never does, and what's true when it succeeds. **That it goes ahead when it
+should is only tested:** that it takes every valid team up to `--max-source`, and replaces a file when that's
+allowed. So are these:
 
-Damage to several bytes is left to a CRC-32, which misses about one case in four billion. It's no defence
-against deliberate changes.
+- **Round trips.** The tests draw sources from the whole grammar, and try shadowed and undeclared names, deep
+  nesting and megabytes. They check that scopes open and close where the language says, that archives of
+  version 1 still open, and that a source still packs to the same bytes of version 2.
+- **Bad input.** The tests check that the syntax error that's reported is the first, that an endless source is
+  refused, and that forged contents with a valid checksum don't crash the decoder. `report` takes an archive
+  whose first byte has changed for a source, and they check that it won't parse.
+- **Saving.** The tests check that a file is saved whole or not at all, that an unpacked file gets the source's
+  bytes, and that a backup gets the right name and bytes. They also try `pack --backup` with crashes, a failing
+  disk, no room, no right to write, and two runs at once.
+- **`costs`.** The tests check which items are found and chosen, their order, and what each name refers to.
+  They check that cuts, alone or together, follow the three rules and leave every other token and comment as it
+  was, and that cutting what's unused doesn't change what a name refers to.
+- **What's printed.** The tests check the wording of messages, how numbers are printed, and how the report
+  splits the bytes among its parts.
+- **Sizes and times.** The tests check those of large sources, and that packing doesn't get worse as a source
+  goes on. It isn't proved that time and memory stay in proportion to a source's size.
+
+Damage to several bytes of an archive is left to a CRC-32, which misses about one case in four billion. It's no
+defence against deliberate changes.
